@@ -1,0 +1,96 @@
+// What a lookout makes of the canoe's position, and the phrases that she chooses for it.
+import ./hazards { Danger, Hazard, Lane, Position, lanes }
+import ./phrases { Phrase }
+
+// All that a lookout knows: where the canoe was, and the hazards within her sight ahead of it.
+pub data Sighting { position: Position, hazards: List<Hazard> }
+
+pub fn look(position: Position, hazards: [Hazard], sight: Int) -> Sighting {
+  claim result.position == position
+  claim every hazard: Hazard {
+    result.hazards.has(hazard)
+      == (hazards.has(hazard) and 0 < hazard.along - position.along <= sight)
+  }
+
+  farthest = position.along + sight
+  Sighting {
+    position,
+    hazards: hazards.filter(hazard => position.along < hazard.along <= farthest),
+  }
+}
+
+table fierceness(danger: Danger) -> Int {
+  :rock(_)   => 0
+  :crocodile => 1
+  :hippo     => 2
+}
+
+spec fn is_in_path(hazard: Hazard, position: Position) -> Bool {
+  hazard.danger is not :rock(_) or hazard.danger == :rock(position.lane)
+}
+
+spec fn is_more_urgent(one: Hazard, other: Hazard) -> Bool {
+  one.along < other.along
+    or (one.along == other.along and fierceness(one.danger) > fierceness(other.danger))
+}
+
+// The hazard that the canoe would meet first if it held its line. A tie goes to the fiercer one.
+pub fn Sighting.most_urgent(self) -> Hazard? {
+  claim (result is none) == every hazard in @hazards { not is_in_path(hazard, @position) }
+  claim if result is some(urgent) {
+    @hazards.has(urgent) and is_in_path(urgent, @position) and every other in @hazards {
+      not (is_in_path(other, @position) and is_more_urgent(other, urgent))
+    }
+  }
+
+  @hazards
+    .filter(hazard => hazard.blocks(@position.lane))
+    .min_by(hazard => (hazard.along, -fierceness(hazard.danger)))
+}
+
+// The nearest lane with no rock in sight. A tie goes to the left.
+pub fn Sighting.way_through(self) -> Lane? {
+  lanes
+    .filter(lane => not @hazards.any(hazard => hazard.danger == :rock(lane)))
+    .min_by(lane => (lane - @position.lane).abs())
+}
+
+fn strokes(from: Lane, to: Lane) -> List<Phrase> {
+  if to < from { List.filled(from - to, Phrase.left) } else { List.filled(to - from, Phrase.right) }
+}
+
+spec fn lane_after(lane: Lane, advice: [Phrase]) -> Int {
+  lane + advice.count(phrase => phrase == :right) - advice.count(phrase => phrase == :left)
+}
+
+// She names the most urgent hazard, and then says what to do about it.
+pub fn Sighting.report(self) -> List<Phrase> {
+  claim match @most_urgent()?.danger {
+    none => result == [:clear]
+    some(:rock(_)) => result.first() == :rock
+    some(:crocodile) => result == [:crocodile, :hurry]
+    some(:hippo) => result == [:hippo, :wait]
+  }
+
+  // From where she saw the canoe, her advice never leads onto the bank or to a rock in her sight.
+  claim 0 <= lane_after(@position.lane, result) <= 4
+  claim every hazard in @hazards {
+    if result.first() == :rock and result.size > 1 and hazard.danger is :rock(lane) {
+      lane != lane_after(@position.lane, result)
+    }
+  }
+
+  // She leaves out the advice only if every lane has a rock in it.
+  claim if result == [:rock] {
+    every lane in lanes {
+      any hazard in @hazards { hazard.danger == :rock(lane) }
+    }
+  }
+
+  hazard = @most_urgent() else return [:clear]
+  match hazard.danger {
+    :rock(_) => [Phrase.rock] + strokes(@position.lane, @way_through() else @position.lane)
+    :crocodile => [:crocodile, :hurry]
+    :hippo => [:hippo, :wait]
+  }
+}
