@@ -1,0 +1,99 @@
+// One trip down one river, a tick at a time.
+import ./canoe { Canoe, Pace, tick_ms }
+import ./hazards { Danger, Hazard }
+import ./lookout { Sighting, look }
+import ./river { River, Side }
+
+pub const pots_aboard = 5
+
+const speed_of_a_crocodile = 104
+const speed_that_calms_a_hippo = 30
+const hippo_patience_ticks = 2500 / tick_ms
+const ticks_between_waypoints = 5
+
+// What there was to hear or feel in a tick.
+pub type Event = mishap(Danger) | swept(Side) | crocodile_missed | hippo_left
+
+pub data Waypoint { along: Int, across: Int }
+pub data Mishap { hazard: Hazard, across: Int }
+
+pub type Trip {
+  pub readonly river: River,
+  // These are the river's hazards, without any hippo that has waded off.
+  pub readonly hazards: List<Hazard>,
+  pub readonly canoe: Canoe = Canoe(),
+  pub readonly ticks: Int = 0,
+  pub readonly route: List<Waypoint> = [],
+  pub readonly mishaps: List<Mishap> = [],
+  ticks_held_for_hippo: Int = 0,
+}
+
+pub fn Trip.new(take river: River) -> Trip { Trip { hazards: river.hazards, river } }
+
+pub fn Trip.has_landed(self) -> Bool { @canoe.along >= @river.length }
+
+// Each mishap breaks a pot, for as long as there are any.
+pub fn Trip.pots(self) -> Int { max(0, pots_aboard - @mishaps.size) }
+
+pub fn Trip.seconds(self) -> Int { @ticks * tick_ms / 1000 }
+
+pub fn Trip.stroke(edit self, side: Side) -> Bool { @canoe.veer(side) }
+
+// What a lookout would see if she looked now.
+pub fn Trip.sighting(self) -> Sighting { look(@canoe.position(), @hazards, @river.sight) }
+
+pub fn Trip.tick(edit self, pace: Pace) -> List<Event> {
+  if @has_landed() { return [] }
+  @paddle(pace)
+}
+
+fn Trip.paddle(edit self, pace: Pace) -> List<Event> {
+  from = @canoe.along
+  @canoe.glide(pace)
+  if @ticks % ticks_between_waypoints == 0 or @has_landed() {
+    @route.push(Waypoint { along: @canoe.along, across: @canoe.across })
+  }
+
+  @ticks += 1
+  var events = List<Event>()
+  if @meet_current(from) is some(event) { events.push(event) }
+  if @meet_hazard(from) is some(event) { events.push(event) }
+  if @hold_for_hippo() is some(event) { events.push(event) }
+  events
+}
+
+fn Trip.meet_current(edit self, from: Int) -> Event? {
+  current = try @river.currents.first_where(current => from < current.along <= @canoe.along)
+  if @canoe.veer(current.toward) { :swept(current.toward) } else { none }
+}
+
+fn Trip.meet_hazard(edit self, from: Int) -> Event? {
+  reached = Sighting {
+    position: @canoe.position(),
+    hazards: @hazards.filter(hazard => from < hazard.along <= @canoe.along),
+  }
+
+  hazard = try reached.most_urgent()
+  if hazard.danger == :crocodile and @canoe.speed > speed_of_a_crocodile {
+    return :crocodile_missed
+  }
+
+  @mishaps.push(Mishap { hazard, across: @canoe.across })
+  @canoe.knock(reached.way_through() else reached.position.lane)
+  :mishap(hazard.danger)
+}
+
+fn Trip.hold_for_hippo(edit self) -> Event? {
+  if @canoe.speed > speed_that_calms_a_hippo or @canoe.is_dazed() {
+    @ticks_held_for_hippo = 0
+    return none
+  }
+
+  hippo = try @sighting().hazards.first_where(hazard => hazard.danger == :hippo)
+  @ticks_held_for_hippo += 1
+  if @ticks_held_for_hippo < hippo_patience_ticks { return none }
+
+  @ticks_held_for_hippo = 0
+  @hazards.retain(hazard => hazard != hippo)
+  :hippo_left
+}
