@@ -1,12 +1,13 @@
 // The four legs of the journey. Each adds something to learn, and has its lookouts farther apart.
 import ./phrases { Phrase }
 
+// Whether a warning can arrive in time depends on these numbers, and fairness.tests checks them.
 pub table Leg | title: Str | landing: Str | drums_per_lookout: Int | sight_meters: Int
     | rest_ms: Int {
   dawn  | "The Shallows"    | "Heron Landing"    | 2 | 36 | 2600
   noon  | "Crocodile Bend"  | "Fig Tree Landing" | 3 | 42 | 2200
   dusk  | "The Hippo Pools" | "Salt Landing"     | 4 | 48 | 1800
-  night | "The Long Dark"   | "Lantern Landing"  | 5 | 52 | 1400
+  night | "The Long Dark"   | "Lantern Landing"  | 5 | 58 | 1800
 }
 
 // A `swept_reef` has a cross-current before it, which moves the canoe while the warning is on its

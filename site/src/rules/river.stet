@@ -23,7 +23,9 @@ pub data Drum { along: Int, bank: Side, village: Text? }
 
 pub data River {
   length: Int,
+  // How far ahead of the canoe a lookout can see, and how long she rests after a warning.
   sight: Int,
+  rest_ms: Int = 0,
   hazards: List<Hazard> = [],
   currents: List<Current> = [],
   drums: List<Drum> = [],
@@ -31,7 +33,7 @@ pub data River {
 
 pub fn River.new(leg: Leg, seed: Int) -> River {
   var rng = random.new(seed)
-  var river = River { length: 10 * meter, sight: leg.sight_meters * meter }
+  var river = River { length: 10 * meter, sight: leg.sight_meters * meter, rest_ms: leg.rest_ms }
   var gap: Lane = middle_lane
   for stretch in stretches_of(leg) {
     if stretch == :swept_reef { river.add_current(side_with_room(gap, edit rng)) }
@@ -73,6 +75,9 @@ fn River.add_reef(edit self, gap: Lane) {
 fn River.add_animal(edit self, danger: Danger) {
   @length += @sight - 10 * meter
   @hazards.push(Hazard { along: @length, danger })
+
+  // A canoe passes a crocodile at speed, while the drums are still busy with that news.
+  if danger == :crocodile { @length += 26 * meter }
 }
 
 fn River.add_current(edit self, toward: Side) {

@@ -1,5 +1,6 @@
 // One trip down one river, a tick at a time.
 import ./canoe { Canoe, Pace, tick_ms }
+import ./gossip { Drumbeat, Gossip }
 import ./hazards { Danger, Hazard }
 import ./lookout { Sighting, look }
 import ./river { River, Side }
@@ -12,7 +13,7 @@ const hippo_patience_ticks = 2500 / tick_ms
 const ticks_between_waypoints = 5
 
 // What there was to hear or feel in a tick.
-pub type Event = mishap(Danger) | swept(Side) | crocodile_missed | hippo_left
+pub type Event = drumbeat(Drumbeat) | mishap(Danger) | swept(Side) | crocodile_missed | hippo_left
 
 pub data Waypoint { along: Int, across: Int }
 pub data Mishap { hazard: Hazard, across: Int }
@@ -22,6 +23,7 @@ pub type Trip {
   // These are the river's hazards, without any hippo that has waded off.
   pub readonly hazards: List<Hazard>,
   pub readonly canoe: Canoe = Canoe(),
+  pub readonly gossip: Gossip = Gossip(),
   pub readonly ticks: Int = 0,
   pub readonly route: List<Waypoint> = [],
   pub readonly mishaps: List<Mishap> = [],
@@ -43,8 +45,25 @@ pub fn Trip.stroke(edit self, side: Side) -> Bool { @canoe.veer(side) }
 pub fn Trip.sighting(self) -> Sighting { look(@canoe.position(), @hazards, @river.sight) }
 
 pub fn Trip.tick(edit self, pace: Pace) -> List<Event> {
+  // A message begins with the canoe's true position at that moment, and keeps it to the end.
+  claim if @gossip.in_the_air is some(message) {
+    if old @gossip.in_the_air is some(before) {
+      message.seen == before.seen and message.seen_at_tick == before.seen_at_tick
+    } else {
+      message.seen == @sighting()
+        and message.seen.position == @canoe.position()
+        and message.seen_at_tick == @ticks
+    }
+  }
+
   if @has_landed() { return [] }
-  @paddle(pace)
+  var events = @paddle(pace)
+  now = @sighting()
+
+  // Halfway through a stroke, it wouldn't be clear which lane her advice counts from.
+  if not @canoe.is_crossing() { @gossip.spot(@river, now, @ticks) }
+  if @gossip.play(@river, now, @ticks) is some(drumbeat) { events.push(:drumbeat(drumbeat)) }
+  events
 }
 
 fn Trip.paddle(edit self, pace: Pace) -> List<Event> {

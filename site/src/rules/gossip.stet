@@ -1,0 +1,60 @@
+// When the drums speak. They take turns, so there's only ever one message in the air.
+import ./canoe { tick_ms }
+import ./lookout { Sighting }
+import ./message { Delivery, Message }
+import ./phrases { Beat, decode, encode }
+import ./river { River }
+
+pub const beat_ms = 200
+
+const beat_ticks = beat_ms / tick_ms
+
+pub data Drumbeat { drum: Size, beat: Beat }
+
+pub type Gossip {
+  pub readonly in_the_air: Message? = none,
+  pub readonly delivered: List<Delivery> = [],
+  quiet_until_tick: Int = 2 * beat_ticks,
+}
+
+pub fn Gossip.new() -> Gossip { Gossip {} }
+
+// How many beats' time follows these beats. A drummer rests for one at the end of each phrase.
+pub fn beats_until_next(played: [Beat]) -> Int {
+  if encode(decode(played)).size == played.size { 2 } else { 1 }
+}
+
+// If the drums are free, the lookout for this water starts a message. She doesn't repeat "clear".
+pub fn Gossip.spot(edit self, river: River, now: Sighting, tick: Int) {
+  if @in_the_air is not none or tick < @quiet_until_tick { return }
+  if now.most_urgent() is none and @was_last_clear() { return }
+  lookout = river.lookout_for(now.position.along) else return
+  @in_the_air = Message(now, tick, lookout)
+}
+
+fn Gossip.was_last_clear(self) -> Bool {
+  @delivered.last() is some(last) and last.message.seen.most_urgent() is none
+}
+
+// Plays a beat of the message that's in the air, if one is due.
+pub fn Gossip.play(edit self, river: River, now: Sighting, tick: Int) -> Drumbeat? {
+  if tick < @quiet_until_tick { return none }
+  var message = try @in_the_air.take()
+  beat = message.strike() else panic("a message in the air always has a beat to come")
+  drum = message.drum()
+  @quiet_until_tick = tick + beat_ticks * beats_until_next(message.relay.current.beats)
+  if message.relay.is_told() and is_last_drum(river, drum, now.position.along) {
+    // After a warning, the paddler gets a moment to act before anyone looks again.
+    if message.seen.most_urgent() is not none { @quiet_until_tick = tick + river.rest_ms / tick_ms }
+    @delivered.push(Delivery { message, heard_at_tick: tick, truth: now })
+  } else {
+    @in_the_air = message
+  }
+
+  Drumbeat { drum, beat }
+}
+
+// A message goes upstream for as long as that brings it nearer to the canoe.
+fn is_last_drum(river: River, drum: Size, canoe_along: Int) -> Bool {
+  drum == 0 or 2 * canoe_along >= river.drums[drum - 1].along + river.drums[drum].along
+}

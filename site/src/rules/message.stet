@@ -1,0 +1,52 @@
+// One lookout's report, from the sighting that began it to its arrival at the canoe.
+import ./lookout { Sighting }
+import ./phrases { Beat, Phrase, decode, drumming, encode, reading, reads_back }
+import ./relay { Relay }
+
+pub type Message {
+  pub readonly seen: Sighting,
+  pub readonly seen_at_tick: Int,
+  pub readonly relay: Relay,
+}
+  // What's relayed is the report on what the lookout saw, wherever the canoe has gone since.
+  claim @relay.sent == drumming(@seen.report())
+
+pub fn Message.new(seen: Sighting, tick: Int, lookout: Size) -> Message {
+  claim result.seen == seen and result.seen_at_tick == tick
+
+  Message { relay: Relay(encode(seen.report()), lookout), seen, seen_at_tick: tick }
+}
+
+// Plays the next beat. Once a drummer has finished, that's the first beat of the next one upstream.
+pub fn Message.strike(edit self) -> Beat? {
+  claim @seen == old @seen and @seen_at_tick == old @seen_at_tick
+
+  if @relay.is_told() and @drum() > 0 { @relay.pass_to(@drum() - 1) }
+  @relay.strike()
+}
+
+pub fn Message.drum(self) -> Size { @relay.current.drum }
+
+// What the drum that has the message now has said so far, read from the beats that it played.
+pub fn Message.words(self) -> List<Phrase> {
+  claim if @relay.is_told() { result == @seen.report() }
+
+  proof reads_back(@seen.report())
+  decode(@relay.current.beats)
+}
+
+// Whether a message still held when it arrived, or had gone stale, or came after its hazard.
+pub type Verdict = good | stale | late
+
+// `truth` is what a lookout would have seen at the moment that the message arrived.
+pub data Delivery { message: Message, heard_at_tick: Int, truth: Sighting }
+
+pub fn Delivery.age_in_ticks(self) -> Int { @heard_at_tick - @message.seen_at_tick }
+
+pub fn Delivery.verdict(self) -> Verdict {
+  if @message.seen.most_urgent() is some(hazard) and hazard.along <= @truth.position.along {
+    return :late
+  }
+
+  if @message.words() == @truth.report() { :good } else { :stale }
+}
