@@ -1,0 +1,15 @@
+.crest { fill: var(--glow); opacity: .5; }
+.trough { fill: #06181d; opacity: .2; }
+.foam { fill: var(--glow); opacity: .6; }
+.reeds { fill: var(--shore); }
+
+.current {
+  fill: none;
+  stroke: var(--glow);
+  stroke-width: 2.5;
+  stroke-linecap: round;
+  stroke-dasharray: 90 40 20 50;
+  animation: stream .45s linear infinite;
+}
+
+@keyframes stream { to { stroke-dashoffset: -200; } }
