@@ -1,4 +1,5 @@
-// The trip that's under way, and the clock that drives it.
+// The trip that's under way, what the paddler is doing, and the clock that drives them.
+import ./notices
 import ./rules/canoe { Pace, tick_ms }
 import ./rules/legs { Leg }
 import ./rules/river { River, Side }
@@ -7,7 +8,7 @@ import ./scene/bow { Stroke }
 import ./scene/camera { Camera }
 
 // A frame that takes longer than this slows the river down, so that a stall can't wreck the canoe.
-const longest_frame_ms = 100.0
+const longest_frame_ms = 250.0
 
 pub type Stage = title | river | landing
 
@@ -16,11 +17,65 @@ pub var leg = Leg.dawn
 pub var trip = Trip(River(:dawn, 0))
 pub var camera = Camera {}
 pub var last_stroke: Stroke? = none
+pub var is_paused = false
 
-pub fn push_off() { @stage = :river }
+// Each key or button that's held down, with the pace that it asks for. The latest one wins.
+var held: List<(Text, Pace)> = []
+
+pub live pace = @held.last()?.1 else Pace.drift
+pub live is_afloat = @stage == :river and not @is_paused
+
+pub fn push_off() {
+  @stage = :river
+  resume()
+}
+
+pub fn pause() { @is_paused = @stage == :river }
+
+// A key that was let go during the pause was never reported, so nothing counts as held.
+pub fn resume() {
+  @is_paused = false
+  @held = []
+}
+
+pub fn hold(control: Str, wanted: Pace) {
+  release(control)
+  @held.push((control, wanted))
+}
+
+pub fn release(control: Str) { @held.retain(it => it.0 != control) }
+
+pub fn stroke(side: Side) {
+  if not @is_afloat or @trip.canoe.is_dazed() { return }
+  if @trip.stroke(side) {
+    dip_paddle(side)
+  } else {
+    notices.announce("There are only reeds that way.")
+  }
+}
+
+fn dip_paddle(side: Side) {
+  @last_stroke = Stroke { number: (@last_stroke?.number else 0) + 1, side }
+}
+
+task paddle_hard {
+  run while @is_afloat and @pace != :drift
+
+  loop {
+    dip_paddle(if @last_stroke?.side == :left { :right } else { :left })
+    await sleep(if @pace == :hurry { 600ms } else { 1400ms })
+  }
+}
+
+task pause_when_away {
+  loop {
+    await Window.wait_for(["blur", "visibilitychange"])
+    pause()
+  }
+}
 
 task flow {
-  run while @stage == :river
+  run while @is_afloat
 
   var last_frame = await Window.next_frame()
   var unspent_ms = 0.0
@@ -31,7 +86,7 @@ task flow {
     unspent_ms += frame_ms
     while unspent_ms >= F64(tick_ms) {
       unspent_ms -= F64(tick_ms)
-      _ = @trip.tick(:drift)
+      for event in @trip.tick(@pace) { notices.announce_event(event) }
     }
 
     @camera.follow(@trip.canoe, unspent_ms / F64(tick_ms), frame_ms / 1000.0)

@@ -1,0 +1,44 @@
+// What the keyboard does.
+import widgets/shortcuts { Command }
+import ./rules/canoe { Pace }
+import ./rules/river { Side }
+import ./voyage
+
+type Action = stroke(Side) | pause
+
+const river_commands: List<Command<Action>> = [
+  Command { id: :stroke(:left), label: "Stroke left", keys: "left" },
+  Command { id: :stroke(:left), label: "Stroke left", keys: "a" },
+  Command { id: :stroke(:right), label: "Stroke right", keys: "right" },
+  Command { id: :stroke(:right), label: "Stroke right", keys: "d" },
+  Command { id: :pause, label: "Pause", keys: "p" },
+]
+
+var listener = shortcuts.Listener()
+
+table pace_of(key: Str) -> Pace? {
+  "arrowup" or "w"   => :hurry
+  "arrowdown" or "s" => :wait
+  else               => none
+}
+
+pub fn press(event: KeyEvent) {
+  if not voyage.is_afloat or event.ctrl or event.meta or event.alt { return }
+  key = event.key.lower_ascii()
+  if pace_of(key) is some(pace) {
+    event.prevent_default()
+    voyage.hold(key, pace)
+  }
+
+  // The drums count in strokes, so a key that's held down is still just one.
+  if @listener.press(event, river_commands) is some(chosen) and not event.repeat { run(chosen) }
+}
+
+pub fn release(event: KeyEvent) { voyage.release(event.key.lower_ascii()) }
+
+fn run(chosen: Action) {
+  match chosen {
+    :stroke(side) => voyage.stroke(side)
+    :pause => voyage.pause()
+  }
+}

@@ -1,0 +1,42 @@
+.paddling {
+  position: fixed;
+  inset: 0;
+  display: flex;
+  flex-direction: column;
+  gap: .75rem;
+  padding: clamp(.6rem, 2.5vmin, 1.5rem);
+  color: var(--on-fog);
+  outline: none;
+  user-select: none;
+  -webkit-user-select: none;
+}
+
+header { display: flex; align-items: start; gap: .5rem; }
+h1 { margin: 0; font-size: clamp(1rem, 4vw, 1.4rem); }
+
+.progress { flex: 0 1 15rem; margin-right: auto; font-size: .85rem; font-variant-numeric: tabular-nums; }
+.progress progress { display: block; width: 100%; height: 5px; margin: .35rem 0; }
+
+.notice { margin: auto 0 0; text-align: center; }
+.notice span { display: inline-block; padding: .5rem 1.1rem; border-radius: 2rem; background: #21160fd9; color: var(--paper); font-size: 1.1rem; }
+
+footer { display: flex; gap: clamp(.4rem, 1.5vw, 1rem); }
+.choices { justify-content: end; }
+
+.control {
+  display: flex;
+  flex-direction: column;
+  gap: .15rem;
+  width: clamp(4.4rem, 12vmin, 6rem);
+  height: clamp(4.4rem, 12vmin, 6rem);
+  padding: 0;
+  border: 2px solid #faf3e366;
+  border-radius: 50%;
+  background: #21160fb0;
+  color: var(--paper);
+  font-size: 1rem;
+  touch-action: none;
+}
+
+.control:nth-child(3) { margin-left: auto; }
+.control:active, .control[aria-pressed="true"] { background: var(--paper); color: var(--ink); }

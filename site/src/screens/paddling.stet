@@ -1,0 +1,80 @@
+// What's laid over the scene while the canoe is on the river.
+import icons { Icon }
+import widgets/dialog
+import ../notices
+import ../rules/canoe { Pace }
+import ../rules/hazards { meter }
+import ../rules/river { Side }
+import ../voyage
+import ../wording { clock }
+
+pub view Paddling() {
+  <div class="paddling" tabindex="-1" autofocus>
+    <header>
+      <Progress/>
+      <button on.click={voyage.pause()}><Icon name={icons.pause}/>"Pause"</button>
+    </header>
+    <p class="notice" role="status">
+      if not notices.notice.is_empty() { <span>{notices.notice}</span> }
+    </p>
+    <footer>
+      <StrokeButton side={:left}><Icon name={icons.arrow_left}/>"Left"</StrokeButton>
+      <StrokeButton side={:right}><Icon name={icons.arrow_right}/>"Right"</StrokeButton>
+      <PaceButton pace={:wait}><Icon name={icons.arrow_down}/>"Wait"</PaceButton>
+      <PaceButton pace={:hurry}><Icon name={icons.arrow_up}/>"Hurry"</PaceButton>
+    </footer>
+    if voyage.is_paused { <Paused/> }
+  </div>
+}
+
+view Progress() {
+  live meters_left = max(0, voyage.trip.river.length - voyage.trip.canoe.along).ceil_div(meter)
+
+  <div class="progress">
+    <h1>{voyage.leg.title}</h1>
+    <progress
+      aria-label="Distance paddled"
+      max={voyage.trip.river.length}
+      value={voyage.trip.canoe.along}
+    ></progress>
+    <p>
+      "{@meters_left} m to go · {voyage.trip.pots().with_noun("pot", "pots")} · {clock(voyage.trip.seconds())}"
+    </p>
+  </div>
+}
+
+// A finger makes no click while another is down, so this acts on the press. A click with no count
+// comes from the keyboard.
+view StrokeButton(side: Side, children: view()) {
+  <button
+    class="control"
+    on.pointerdown={if event.button == 0 { voyage.stroke(side) }}
+    on.click={if event.click_count == 0 { voyage.stroke(side) }}
+  >
+    children()
+  </button>
+}
+
+view PaceButton(pace: Pace, children: view()) {
+  <button
+    class="control"
+    aria-pressed={voyage.pace == pace}
+    on.pointerdown={voyage.hold(pace.name, pace)}
+    on.pointerup={voyage.release(pace.name)}
+    on.pointerleave={voyage.release(pace.name)}
+    on.pointercancel={voyage.release(pace.name)}
+    on.keydown.space={voyage.hold(" ", pace)}
+    on.contextmenu={event.prevent_default()}
+  >
+    children()
+  </button>
+}
+
+view Paused() {
+  <dialog.Dialog aria-label="Paused" on.close={voyage.resume()}>
+    <h2>"The river waits"</h2>
+    <footer class="choices">
+      <button class="primary" autofocus on.click={voyage.resume()}>"Paddle on"</button>
+    </footer>
+  </dialog.Dialog>
+}

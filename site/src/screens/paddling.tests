@@ -1,0 +1,87 @@
+import test_tabs { BrowserTab, css, wait }
+import ../helpers { afloat, meters_left }
+
+with test_tabs
+
+// Lets the canoe settle at its pace, and then gives the meters that it covers in two seconds.
+fn ground_covered(tab: BrowserTab) -> Int {
+  wait(1500ms)
+  before = meters_left(tab)
+  wait(2s)
+  before - meters_left(tab)
+}
+
+test "the header counts down the distance and the pots" {
+  tab = afloat()
+  expect tab.texts(css(".progress p")) == ["240 m to go · 5 pots · 0:00"]
+  wait(13500ms)
+  expect tab.texts(css(".progress p")) == ["190 m to go · 4 pots · 0:13"]
+  expect tab.is_visible("Crunch. You hit a rock.")
+}
+
+test "one stroke to the right finds the first gap, however it's made" {
+  tab = afloat()
+  match each(0..5) {
+    0 => tab.press("right")
+    1 => tab.press("d")
+    2 => tab.click("Right")
+    3 => tab.press_in("Right", "enter")
+    else => {
+      tab.key_down("right")
+      tab.key_repeat("right")
+    }
+  }
+
+  wait(15s)
+  expect tab.count(css(".scene .pot")) == 5
+}
+
+test "a stroke into the bank goes nowhere" {
+  tab = afloat()
+  for _ in 0..2 { tab.press("left") }
+  expect not tab.is_visible("There are only reeds that way.")
+  tab.press("left")
+  expect tab.is_visible("There are only reeds that way.")
+}
+
+test "hurrying and waiting last while they're held, and the later one wins" {
+  tab = afloat()
+  tab.key_down("up")
+  expect ground_covered(tab) == 13
+  tab.key_down("down")
+  expect ground_covered(tab) <= 1
+  tab.key_up("down")
+  tab.key_up("up")
+  expect ground_covered(tab) == 8
+}
+
+test "a pause stops the river, and forgets a key that was held" {
+  tab = afloat()
+  tab.key_down("up")
+  tab.press("p")
+  expect ground_covered(tab) == 0
+  tab.click("Paddle on")
+  expect ground_covered(tab) == 8
+}
+
+test "leaving the tab pauses the river" {
+  tab = afloat()
+  tab.hide()
+  tab.show()
+  expect tab.is_visible("The river waits")
+}
+
+test "one finger can steer while another hurries, and an interrupted touch lets go" {
+  tab = afloat()
+  tab.finger_down("Hurry", 30.0, 30.0)
+  for _ in 0..3 {
+    expect not tab.is_visible("There are only reeds that way.")
+    tab.finger_down("Left", 30.0, 30.0, finger: 2)
+    tab.finger_up(finger: 2)
+  }
+
+  expect tab.is_visible("There are only reeds that way.")
+  expect tab.attribute("Hurry", "aria-pressed") == "true"
+  tab.cancel_touch()
+  expect tab.attribute("Hurry", "aria-pressed") == "false"
+}
