@@ -1,0 +1,33 @@
+// How much of a frequency there is in a sound.
+fn strength_at(sound: [F32], hertz: Int) -> F64 {
+  var sine = 0.0, cosine = 0.0
+  for n, sample in sound {
+    angle = tau * F64(hertz * n) / sample_rate
+    sine += F64(sample) * angle.sin()
+    cosine += F64(sample) * angle.cos()
+  }
+
+  sine.hypot(cosine)
+}
+
+fn pitch_of(sound: Sound) -> Int? {
+  heard = samples(sound)
+  List.filled_by(40, n => 25 * (n + 1)).max_by(hertz => strength_at(heard, hertz))
+}
+
+test "the high drum is an octave above the low one" {
+  expect pitch_of(:low_drum) == 175
+  expect pitch_of(:high_drum) == 350
+}
+
+test "a beat has mostly died away by the time of the next" {
+  beat = samples(each(:low_drum, :high_drum))
+  expect beat[6400..].all(sample => sample.abs() < 0.12)
+}
+
+test "every sound can be heard, and none is clipped" {
+  for sound in Sound.all {
+    heard = samples(sound)
+    expect heard.all(sample => sample.abs() <= 1.0) and heard.any(sample => sample.abs() > 0.3)
+  }
+}
