@@ -1,7 +1,10 @@
 import ./keys
 import ./scene/scene { Scene }
 import ./screens/paddling { Paddling }
+import ./sound/speaker { Speaker, WebSpeaker }
 import ./voyage
+
+with Speaker = WebSpeaker {}
 
 view Page() {
   <main

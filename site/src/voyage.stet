@@ -6,9 +6,14 @@ import ./rules/river { River, Side }
 import ./rules/trip { Trip }
 import ./scene/bow { Stroke }
 import ./scene/camera { Camera }
+import ./sound/cues { Cue, cue_for }
+import ./sound/speaker { Speaker }
 
 // A frame that takes longer than this slows the river down, so that a stall can't wreck the canoe.
 const longest_frame_ms = 250.0
+
+// Each sound is played this long after its tick, so that the rhythm doesn't depend on the frames.
+const sound_lag_ms = 40.0
 
 pub type Stage = title | river | landing
 
@@ -56,6 +61,7 @@ pub fn stroke(side: Side) {
 
 fn dip_paddle(side: Side) {
   @last_stroke = Stroke { number: (@last_stroke?.number else 0) + 1, side }
+  Speaker.play(Cue { sound: :splash, loudness: 0.16, pan: 0.6 * F64(side.sign) }, 0.0)
 }
 
 task paddle_hard {
@@ -64,6 +70,23 @@ task paddle_hard {
   loop {
     dip_paddle(if @last_stroke?.side == :left { :right } else { :left })
     await sleep(if @pace == :hurry { 600ms } else { 1400ms })
+  }
+}
+
+task murmur {
+  restart on @is_afloat, @pace
+
+  Speaker.set_river_loudness(if @is_afloat { 0.08 + F64(@pace.speed) / 1000.0 } else { 0.0 })
+}
+
+task birdsong {
+  run while @is_afloat
+
+  loop {
+    await sleep(6s + 1s * Random.below(10))
+    pan = F64(Random.below(19) - 9) / 10.0
+    tuning = if @leg == :night { 0.4 } else { 0.8 + F64(Random.below(5)) / 10.0 }
+    Speaker.play(Cue { sound: :bird, loudness: 0.03, pan, remoteness: 0.35, tuning }, 0.0)
   }
 }
 
@@ -86,7 +109,10 @@ task flow {
     unspent_ms += frame_ms
     while unspent_ms >= F64(tick_ms) {
       unspent_ms -= F64(tick_ms)
-      for event in @trip.tick(@pace) { notices.announce_event(event) }
+      for event in @trip.tick(@pace) {
+        notices.announce_event(event)
+        Speaker.play(cue_for(event, @trip), max(0.0, sound_lag_ms - unspent_ms) / 1000.0)
+      }
     }
 
     @camera.follow(@trip.canoe, unspent_ms / F64(tick_ms), frame_ms / 1000.0)

@@ -1,0 +1,43 @@
+// Which sound goes with each event, and where it seems to come from.
+import ../rules/canoe { Canoe }
+import ../rules/phrases { Beat }
+import ../rules/river { Drum }
+import ../rules/trip { Event, Trip }
+import ../scene/camera { in_meters, scatter }
+import ./synth { Sound }
+
+// `pan` goes from -1 on the left to 1 on the right, and `remoteness` from 0 for a sound in the
+// canoe to 1 for one that's muffled and mostly echo. `tuning` multiplies its pitch.
+pub data Cue {
+  sound: Sound,
+  loudness: F64,
+  pan: F64 = 0.0,
+  remoteness: F64 = 0.0,
+  tuning: F64 = 1.0,
+}
+
+pub fn drum_at_hand(beat: Beat) -> Cue {
+  Cue { sound: if beat == :high { :high_drum } else { :low_drum }, loudness: 0.7 }
+}
+
+fn drum_on_bank(beat: Beat, drum: Drum, canoe: Canoe) -> Cue {
+  meters = in_meters((drum.along - canoe.along).abs())
+  Cue {
+    ..drum_at_hand(beat),
+    loudness: 0.015 + 0.75 / (1.0 + (meters / 26.0).powi(3)),
+    pan: F64(drum.bank.sign) * 0.75 / (1.0 + meters / 40.0),
+    remoteness: min(1.0, meters / 90.0),
+    // Each drum has a voice of its own, but never so far off that high could be taken for low.
+    tuning: 0.96 + 0.08 * scatter(drum.along),
+  }
+}
+
+pub fn cue_for(event: Event, trip: Trip) -> Cue {
+  match event {
+    :drumbeat(played) => drum_on_bank(played.beat, trip.river.drums[played.drum], trip.canoe)
+    :mishap(_) => Cue { sound: :crash, loudness: 0.8 }
+    :swept(side) => Cue { sound: :swirl, loudness: 0.45, pan: 0.7 * F64(side.sign) }
+    :crocodile_missed => Cue { sound: :snap, loudness: 0.6, pan: 0.4 }
+    :hippo_left => Cue { sound: :grunt, loudness: 0.35, remoteness: 0.5 }
+  }
+}

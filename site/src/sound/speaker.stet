@@ -1,0 +1,86 @@
+// Plays cues through the browser's Web Audio. It's a port, so that tests can hear what's played.
+import browser
+import ./cues { Cue }
+import ./synth { Sound }
+
+pub port Speaker {
+  play(cue: Cue, delay_seconds: F64)
+  set_river_loudness(loudness: F64)
+}
+
+pub data WebSpeaker {}
+
+pub WebSpeaker is Speaker {
+  fn play(self, cue: Cue, delay_seconds: F64) {
+    if wake() is some(awake) { awake.play(cue, delay_seconds) }
+  }
+
+  fn set_river_loudness(self, loudness: F64) {
+    awake = (if loudness > 0.0 { wake() } else { speaker.mixer }) else return
+    awake.river.gain.set_target_at_time(loudness, awake.context.current_time, 0.3)
+  }
+}
+
+var mixer: Mixer? = none
+
+// A browser allows sound only after a click or a key, so nothing is set up until it's needed.
+fn wake() -> Mixer? {
+  if @mixer is none and window.supports("AudioContext") { @mixer = Mixer() }
+  if @mixer is some(mixer) and mixer.context.state != :running { resume(mixer.context) }
+  @mixer
+}
+
+// A phone suspends sound for a call or a locked screen. If this is refused, the next cue asks
+// again.
+action resume(context: AudioContext) {
+  restart if running
+
+  await context.resume() catch _ { return }
+}
+
+type Mixer {
+  context: AudioContext,
+  buffers: List<AudioBuffer>,
+  output: AudioNode,
+  echo: AudioNode,
+  river: GainNode,
+}
+
+fn Mixer.new() -> Mixer {
+  context = AudioContext()
+  buffers = Sound.all.map(sound => buffer_of([synth.samples(sound)], synth.sample_rate))
+  output = DynamicsCompressorNode(context, threshold: -6, knee: 6)
+  output.connect(context.destination)
+
+  rate = context.sample_rate
+  echo = ConvolverNode(context, buffer: buffer_of([synth.echo(rate, 1), synth.echo(rate, 2)], rate))
+  echo.connect(output)
+
+  water = AudioBufferSourceNode(context, buffer: buffers[Int(Sound.river)], loop_value: true)
+  river = GainNode(context, gain: 0)
+  chain([water, river, output])
+  water.start()
+  Mixer { context, buffers, output, echo, river }
+}
+
+fn Mixer.play(self, cue: Cue, delay_seconds: F64) {
+  source =
+    AudioBufferSourceNode(@context, buffer: @buffers[Int(cue.sound)], playback_rate: cue.tuning)
+  muffle =
+    BiquadFilterNode(@context, type: :lowpass, frequency: 9000.0 * (-3.2 * cue.remoteness).exp())
+  panner = StereoPannerNode(@context, pan: cue.pan)
+  chain([source, muffle, GainNode(@context, gain: cue.loudness), panner, @output])
+  chain([panner, GainNode(@context, gain: 0.25 + 1.5 * cue.remoteness), @echo])
+  source.start(@context.current_time + delay_seconds)
+}
+
+fn chain(nodes: [AudioNode]) {
+  for n in 1..nodes.size { nodes[n - 1].connect(nodes[n]) }
+}
+
+fn buffer_of(channels: [List<F32>], rate: F64) -> AudioBuffer {
+  buffer =
+    AudioBuffer(length: channels[0].size, number_of_channels: channels.size, sample_rate: rate)
+  for number, samples in channels { buffer.copy_to_channel(samples, number) }
+  buffer
+}

@@ -1,0 +1,29 @@
+import test_tabs { wait }
+import ../helpers { SilentSpeaker, afloat, drum_cues, drumming_heard }
+
+with test_tabs, Speaker = SilentSpeaker {}
+
+test "the same beats come from bank to bank, louder each time" {
+  _ = afloat()
+  wait(3s)
+  expect drumming_heard() == "LHL" + "LHL" + "LHL"
+  cues = drum_cues()
+  expect cues[0].loudness < cues[3].loudness < cues[6].loudness
+  expect cues[0].pan < 0.0 and cues[3].pan > 0.0 and cues[6].pan < 0.0
+  wait(4s)
+  expect drumming_heard()[9..] == "HLHHH" + "HLHHH"
+}
+
+test "a pause silences the drums and the river, and loses no beat" {
+  tab = afloat()
+  wait(1500ms)
+  expect Speaker.set_river_loudness.calls.last() is some(call) and call.args.loudness > 0.0
+  tab.click("Pause")
+  before = drumming_heard()
+  wait(5s)
+  expect drumming_heard() == before
+  expect Speaker.set_river_loudness.calls.last()?.args.loudness == 0.0
+  tab.click("Paddle on")
+  wait(1500ms)
+  expect drumming_heard() == "LHL" + "LHL" + "LHL"
+}
