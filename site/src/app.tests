@@ -1,6 +1,7 @@
 import test_tabs { css, open_tab, wait }
+import ./helpers { SilentSpeaker }
 
-with test_tabs
+with test_tabs, Speaker = SilentSpeaker {}
 
 test "the fog closes over the village, and hides a reef until the bow is nearly on it" {
   tab = open_tab("/")

@@ -1,7 +1,8 @@
 import test_tabs { BrowserTab, css, wait }
-import ../helpers { afloat, meters_left }
+import ../helpers { SilentSpeaker, afloat, meters_left }
+import ../sound/speaker { Speaker }
 
-with test_tabs
+with test_tabs, Speaker = SilentSpeaker {}
 
 // Lets the canoe settle at its pace, and then gives the meters that it covers in two seconds.
 fn ground_covered(tab: BrowserTab) -> Int {

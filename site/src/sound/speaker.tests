@@ -1,9 +1,17 @@
 import test_tabs { wait }
-import ../helpers { SilentSpeaker, afloat, drum_cues, drumming_heard }
+import ../helpers { SilentSpeaker, afloat, drum_cues, drumming_heard, meters_left }
 
-with test_tabs, Speaker = SilentSpeaker {}
+with test_tabs
 
-test "the same beats come from bank to bank, louder each time" {
+test "the browser's own audio takes every cue of the first seconds" {
+  set_time_limit(120s)
+  tab = afloat()
+  tab.press("left")
+  wait(2s)
+  expect meters_left(tab) == 234
+}
+
+test "the same beats come from bank to bank, louder each time" with Speaker = SilentSpeaker {} {
   _ = afloat()
   wait(3s)
   expect drumming_heard() == "LHL" + "LHL" + "LHL"
@@ -14,7 +22,7 @@ test "the same beats come from bank to bank, louder each time" {
   expect drumming_heard()[9..] == "HLHHH" + "HLHHH"
 }
 
-test "a pause silences the drums and the river, and loses no beat" {
+test "a pause silences the drums and the river, and loses no beat" with Speaker = SilentSpeaker {} {
   tab = afloat()
   wait(1500ms)
   expect Speaker.set_river_loudness.calls.last() is some(call) and call.args.loudness > 0.0
