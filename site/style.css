@@ -19,4 +19,6 @@
 .at-dusk { --sky: #a58aa8; --fog: #e5b08f; --wisp: #f3c9a4; --glow: #ffe9bd; --water: #3b3152; --shore: #3d2a3e; --on-fog: #2a1822; }
 .at-night { --sky: #0c1428; --fog: #293a55; --wisp: #3d5170; --glow: #b7c9e6; --water: #060e1b; --shore: #080f1c; --on-fog: #f1ead9; }
 
+.at-night .paddling { --low: #7cc7d2; --high: #ffb454; }
+
 main { isolation: isolate; min-height: 100dvh; }

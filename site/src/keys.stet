@@ -1,10 +1,11 @@
 // What the keyboard does.
 import widgets/shortcuts { Command }
+import ./logbook
 import ./rules/canoe { Pace }
 import ./rules/river { Side }
 import ./voyage
 
-type Action = stroke(Side) | pause
+type Action = stroke(Side) | pause | captions
 
 const river_commands: List<Command<Action>> = [
   Command { id: :stroke(:left), label: "Stroke left", keys: "left" },
@@ -12,6 +13,7 @@ const river_commands: List<Command<Action>> = [
   Command { id: :stroke(:right), label: "Stroke right", keys: "right" },
   Command { id: :stroke(:right), label: "Stroke right", keys: "d" },
   Command { id: :pause, label: "Pause", keys: "p" },
+  Command { id: :captions, label: "Captions", keys: "c" },
 ]
 
 var listener = shortcuts.Listener()
@@ -40,5 +42,6 @@ fn run(chosen: Action) {
   match chosen {
     :stroke(side) => voyage.stroke(side)
     :pause => voyage.pause()
+    :captions => logbook.toggle_captions()
   }
 }

@@ -1,4 +1,10 @@
 // Puts the trip's facts into words.
+import ./rules/message { Message }
+import ./rules/river { River }
+
+pub fn village_of(message: Message, river: River) -> Text {
+  river.drums[message.relay.drums()[0]].village else panic("only a village starts a message")
+}
 
 pub fn clock(seconds: Int) -> Text { "{seconds / 60}:{(seconds % 60).zero_pad(2)}" }
 

@@ -2,6 +2,7 @@
 import ../rules/trip { Trip }
 import ./bow { Bow, Stroke }
 import ./camera { Camera, horizon, in_meters }
+import ./rings { Rings }
 import ./shore { Shore }
 import ./water { Currents, Hazards, Reeds, Ripples }
 
@@ -18,6 +19,7 @@ pub view Scene(trip: Trip, camera: Camera, stroke: Stroke?, is_night: Bool) {
       <rect width="1600" height="1000" fill="url(#veil)"/>
       <circle cx="1010" cy="290" r="420" fill="url(#sun)"/>
       <Shore camera={camera} river_length={in_meters(trip.river.length)}/>
+      <Rings trip={trip}/>
       <Currents camera={camera} currents={trip.river.currents}/>
       <Reeds camera={camera}/>
       <Hazards camera={camera} hazards={trip.hazards}/>

@@ -17,6 +17,12 @@ h1 { margin: 0; font-size: clamp(1rem, 4vw, 1.4rem); }
 .progress { flex: 0 1 15rem; margin-right: auto; font-size: .85rem; font-variant-numeric: tabular-nums; }
 .progress progress { display: block; width: 100%; height: 5px; margin: .35rem 0; }
 
+.reminder { display: flex; flex-wrap: wrap; justify-content: center; gap: .3rem 1.1rem; margin: 0; padding: 0; font-size: .85rem; }
+.reminder li { display: grid; justify-items: center; margin: 0; }
+
+@media (min-width: 1150px) { .reminder { margin: -4.6rem auto 3rem; } }
+@media (max-width: 560px) { header :global(button span) { display: none; } }
+
 .notice { margin: auto 0 0; text-align: center; }
 .notice span { display: inline-block; padding: .5rem 1.1rem; border-radius: 2rem; background: #21160fd9; color: var(--paper); font-size: 1.1rem; }
 

@@ -1,19 +1,32 @@
 // What's laid over the scene while the canoe is on the river.
 import icons { Icon }
 import widgets/dialog
+import ../logbook
 import ../notices
 import ../rules/canoe { Pace }
 import ../rules/hazards { meter }
+import ../rules/phrases { beats_of }
 import ../rules/river { Side }
 import ../voyage
 import ../wording { clock }
+import ./captions { Captions, CaptionsButton }
+import ./notation { Beats }
 
 pub view Paddling() {
   <div class="paddling" tabindex="-1" autofocus>
     <header>
       <Progress/>
-      <button on.click={voyage.pause()}><Icon name={icons.pause}/>"Pause"</button>
+      <CaptionsButton/>
+      <button aria-label="Pause" on.click={voyage.pause()}>
+        <Icon name={icons.pause}/><span>"Pause"</span>
+      </button>
     </header>
+    <ul class="reminder" aria-label="Phrases">
+      for phrase in voyage.leg.phrases() {
+        <li>{phrase.name} <Beats beats={beats_of(phrase)}/></li>
+      }
+    </ul>
+    if logbook.shows_captions { <Captions trip={voyage.trip}/> }
     <p class="notice" role="status">
       if not notices.notice.is_empty() { <span>{notices.notice}</span> }
     </p>

@@ -1,0 +1,20 @@
+.captions { text-align: center; }
+p { margin: 0; }
+
+.in-the-air {
+  display: grid;
+  grid-template-columns: 1fr 1fr;
+  place-items: center start;
+  gap: .75rem;
+  height: 2rem;
+  font: italic 1.15rem var(--font-heading);
+}
+
+.in-the-air > span { justify-self: end; }
+
+.arrived { animation: linger 4s both; }
+.words { display: flex; justify-content: center; gap: clamp(1rem, 4vmin, 2rem); font-size: clamp(.9rem, 2.6vmin, 1.3rem); }
+.words b { display: block; font: 600 clamp(2.3rem, 9vmin, 4.5rem) / 1.2 var(--font-heading); }
+.age { margin-top: .4rem; font: italic 1.1rem var(--font-heading); }
+
+@keyframes linger { 60% { opacity: 1; } to { opacity: .35; } }

@@ -1,0 +1,13 @@
+.beats {
+  display: inline-flex;
+  gap: .16em;
+  height: 1.5em;
+  padding: 0 .2em;
+  background: linear-gradient(#8886, #8886) center / 100% 1px no-repeat;
+  vertical-align: middle;
+}
+
+i { width: .72em; height: .72em; border-radius: 50%; }
+.high { border-radius: 0; background: var(--high); clip-path: polygon(50% 0, 100% 92%, 0 92%); }
+.low { align-self: end; background: var(--low); }
+.faint { align-self: center; background: currentColor; opacity: .35; filter: blur(2px); }

@@ -1,0 +1,15 @@
+// Drumbeats as they're written down. A high beat sits above the line, and a low one below it.
+import ../rules/phrases { Beat }
+
+pub view Beats(beats: [Beat]) {
+  <span class="beats" role="img" aria-label={beats.map(beat => beat.name).join(" ")}>
+    for i, beat in beats key i { <i class={beat.name}></i> }
+  </span>
+}
+
+// These are beats from too far off to tell high from low.
+pub view FaintBeats(count: Int) {
+  <span class="beats" role="img" aria-label={count.with_noun("faint beat", "faint beats")}>
+    for _ in 0..count { <i class="faint"></i> }
+  </span>
+}
