@@ -21,4 +21,30 @@
 
 .at-night .paddling { --low: #7cc7d2; --high: #ffb454; }
 
-main { isolation: isolate; min-height: 100dvh; }
+main { display: grid; grid-template-columns: minmax(0, 1fr); align-items: center; isolation: isolate; min-height: 100dvh; }
+
+/* A sheet of paper that's laid over the scene. */
+.sheet {
+  display: grid;
+  grid-template-columns: minmax(0, 1fr);
+  gap: 1rem;
+  width: calc(100% - 1rem);
+  margin: .5rem auto;
+  padding: clamp(.9rem, 2.4vw, 1.6rem);
+  border-radius: 14px;
+  background: var(--paper);
+  box-shadow: 0 10px 50px #0004;
+  color: var(--ink);
+}
+
+.sheet h1 { margin: 0; outline: none; font-size: clamp(1.6rem, 4vw, 2.2rem); line-height: 1.15; }
+
+.sheet h2, .kicker {
+  margin: 0 0 .45rem;
+  color: var(--faded-ink);
+  font: 600 .74rem var(--font-sans);
+  letter-spacing: .12em;
+  text-transform: uppercase;
+}
+
+.kicker { color: var(--primary-text); }

@@ -1,6 +1,8 @@
 import ./keys
 import ./scene/scene { Scene }
+import ./screens/jetty { Jetty }
 import ./screens/paddling { Paddling }
+import ./screens/title { Title }
 import ./sound/speaker { Speaker, WebSpeaker }
 import ./voyage
 
@@ -19,7 +21,8 @@ view Page() {
       is_night={voyage.leg == :night}
     />
     match voyage.stage {
-      :title => <button on.click={voyage.push_off()}>"Push off"</button>
+      :title => <Title/>
+      :jetty => <Jetty leg={voyage.leg}/>
       :river => <Paddling/>
       :landing => <h1>{voyage.leg.landing}</h1>
     }

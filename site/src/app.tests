@@ -4,7 +4,7 @@ import ./helpers { SilentSpeaker }
 with test_tabs, Speaker = SilentSpeaker {}
 
 test "the fog closes over the village, and hides a reef until the bow is nearly on it" {
-  tab = open_tab("/")
+  tab = open_tab("/?leg=dawn&river=0")
   tab.set_frame_rate(10)
   expect tab.count(css(".village")) == 1
   tab.click("Push off")

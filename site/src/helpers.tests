@@ -4,7 +4,7 @@ import ./sound/speaker { Speaker }
 
 // River 0 of the first leg has reefs at 50, 90, 130, 170 and 210 meters.
 pub fn afloat() -> BrowserTab {
-  tab = open_tab("/")
+  tab = open_tab("/?leg=dawn&river=0")
   tab.set_frame_rate(10)
   tab.click("Push off")
   tab

@@ -1,4 +1,5 @@
 // The trip that's under way, what the paddler is doing, and the clock that drives them.
+import router
 import ./notices
 import ./rules/canoe { Pace, tick_ms }
 import ./rules/legs { Leg }
@@ -15,7 +16,7 @@ const longest_frame_ms = 250.0
 // Each sound is played this long after its tick, so that the rhythm doesn't depend on the frames.
 const sound_lag_ms = 40.0
 
-pub type Stage = title | river | landing
+pub type Stage = title | jetty | river | landing
 
 pub var stage = Stage.title
 pub var leg = Leg.dawn
@@ -23,12 +24,44 @@ pub var trip = Trip(River(:dawn, 0))
 pub var camera = Camera {}
 pub var last_stroke: Stroke? = none
 pub var is_paused = false
+var seed = 0
 
 // Each key or button that's held down, with the pace that it asks for. The latest one wins.
 var held: List<(Text, Pace)> = []
 
 pub live pace = @held.last()?.1 else Pace.drift
 pub live is_afloat = @stage == :river and not @is_paused
+
+// The address names the river, so that a link to it gives a friend the same rocks.
+task follow_link {
+  linked_leg = Leg.from_name(router.query("leg") else "") else return
+  moor(linked_leg, (router.query("river") else "").to_int() else return)
+}
+
+pub fn choose(chosen: Leg) { moor(chosen, Random.below(100_000)) }
+
+pub fn start_over() { moor(@leg, @seed) }
+
+fn moor(chosen: Leg, river_seed: Int) {
+  @leg = chosen
+  @seed = river_seed
+  load_canoe()
+  @stage = :jetty
+  router.replace("?leg={chosen.name}&river={river_seed}")
+}
+
+pub fn leave() {
+  load_canoe()
+  @stage = :title
+  router.replace("?")
+}
+
+fn load_canoe() {
+  @trip = Trip(River(@leg, @seed))
+  @camera = Camera {}
+  @last_stroke = none
+  notices.announce("")
+}
 
 pub fn push_off() {
   @stage = :river

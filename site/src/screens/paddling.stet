@@ -87,6 +87,7 @@ view Paused() {
   <dialog.Dialog aria-label="Paused" on.close={voyage.resume()}>
     <h2>"The river waits"</h2>
     <footer class="choices">
+      <button on.click={voyage.start_over()}>"Back to the jetty"</button>
       <button class="primary" autofocus on.click={voyage.resume()}>"Paddle on"</button>
     </footer>
   </dialog.Dialog>

@@ -1,0 +1,53 @@
+// The lesson before a leg.
+import icons { Icon }
+import widgets/shortcuts { KeyCaps }
+import ../recital
+import ../rules/legs { Leg, new_phrases }
+import ../rules/phrases { Phrase, beats_of }
+import ../voyage
+import ./captions { CaptionsButton }
+import ./notation { Beats }
+
+table advice(leg: Leg) -> Str {
+  :dawn  => "A lookout names the danger, then tells you what to do. Her news is passed from drum to drum, so you'll hear it more than once, louder each time. Act on it just once."
+  :noon  => "Crocodiles live here, and they catch anything that drifts. Ease off once you're past, or you'll outrun the next warning."
+  :dusk  => "Hippos won't be rushed. And mind the cross-currents: advice counts from where she saw you, so if the water moves you while her news is on its way, take that stroke back."
+  :night => "You know every phrase now, but few lookouts are awake. Their news is as old as its first, faintest beat. Remember where you were when you heard that."
+}
+
+pub view Jetty(leg: Leg) {
+  <article class="sheet">
+    <header>
+      <p class="kicker">"Take five pots of honey to {leg.landing}"</p>
+      <h1 tabindex="-1" autofocus>{leg.title}</h1>
+      <p class="advice">{advice(leg)}</p>
+    </header>
+    <section>
+      <h2>"Press a phrase to hear it"</h2>
+      <div class="phrases">
+        for phrase in leg.phrases() {
+          <PhraseCard phrase={phrase} is_new={leg != :dawn and new_phrases(leg).has(phrase)}/>
+        }
+      </div>
+    </section>
+    <footer>
+      <p class="keys">
+        <span>"Tap " <KeyCaps keys="left"/> <KeyCaps keys="right"/> " for one stroke."</span>
+        <span>"Hold " <KeyCaps keys="up"/> " to hurry, " <KeyCaps keys="down"/> " to wait."</span>
+      </p>
+      <button class="ghost" on.click={voyage.leave()}>"All legs"</button>
+      <CaptionsButton/>
+      <button class="primary" on.click={voyage.push_off()}>"Push off"</button>
+    </footer>
+  </article>
+}
+
+view PhraseCard(phrase: Phrase, is_new: Bool) {
+  <button class="plain phrase" on.click={recital.say([phrase])}>
+    <b>{phrase.name}</b>
+    if is_new { <span class="badge primary">"new"</span> }
+    <Icon name={icons.volume_2}/>
+    <span class="written"><Beats beats={beats_of(phrase)}/></span>
+    <small>{phrase.meaning}</small>
+  </button>
+}
