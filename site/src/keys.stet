@@ -1,11 +1,13 @@
 // What the keyboard does.
 import widgets/shortcuts { Command }
 import ./logbook
+import ./recital
 import ./rules/canoe { Pace }
+import ./rules/phrases { Beat }
 import ./rules/river { Side }
 import ./voyage
 
-type Action = stroke(Side) | pause | captions
+type Action = stroke(Side) | pause | captions | tap(Beat)
 
 const river_commands: List<Command<Action>> = [
   Command { id: :stroke(:left), label: "Stroke left", keys: "left" },
@@ -16,7 +18,19 @@ const river_commands: List<Command<Action>> = [
   Command { id: :captions, label: "Captions", keys: "c" },
 ]
 
+const jetty_commands: List<Command<Action>> = [
+  Command { id: :tap(:low), label: "Low drum", keys: "f" },
+  Command { id: :tap(:high), label: "High drum", keys: "j" },
+  Command { id: :captions, label: "Captions", keys: "c" },
+]
+
 var listener = shortcuts.Listener()
+
+live commands: List<Command<Action>> = match voyage.stage {
+  :jetty => jetty_commands
+  :river if voyage.is_afloat => river_commands
+  else => []
+}
 
 table pace_of(key: Str) -> Pace? {
   "arrowup" or "w"   => :hurry
@@ -25,15 +39,15 @@ table pace_of(key: Str) -> Pace? {
 }
 
 pub fn press(event: KeyEvent) {
-  if not voyage.is_afloat or event.ctrl or event.meta or event.alt { return }
+  if event.ctrl or event.meta or event.alt { return }
   key = event.key.lower_ascii()
-  if pace_of(key) is some(pace) {
+  if voyage.is_afloat and pace_of(key) is some(pace) {
     event.prevent_default()
     voyage.hold(key, pace)
   }
 
   // The drums count in strokes, so a key that's held down is still just one.
-  if @listener.press(event, river_commands) is some(chosen) and not event.repeat { run(chosen) }
+  if @listener.press(event, @commands) is some(chosen) and not event.repeat { run(chosen) }
 }
 
 pub fn release(event: KeyEvent) { voyage.release(event.key.lower_ascii()) }
@@ -43,5 +57,6 @@ fn run(chosen: Action) {
     :stroke(side) => voyage.stroke(side)
     :pause => voyage.pause()
     :captions => logbook.toggle_captions()
+    :tap(beat) => recital.tap(beat)
   }
 }

@@ -1,6 +1,9 @@
 // Puts the trip's facts into words.
 import ./rules/message { Message }
+import ./rules/phrases { Phrase }
 import ./rules/river { River }
+
+pub fn spoken(phrases: [Phrase]) -> Text { phrases.map(phrase => phrase.name).join(", ") }
 
 pub fn village_of(message: Message, river: River) -> Text {
   river.drums[message.relay.drums()[0]].village else panic("only a village starts a message")

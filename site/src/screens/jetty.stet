@@ -7,6 +7,7 @@ import ../rules/phrases { Phrase, beats_of }
 import ../voyage
 import ./captions { CaptionsButton }
 import ./notation { Beats }
+import ./practice { Practice }
 
 table advice(leg: Leg) -> Str {
   :dawn  => "A lookout names the danger, then tells you what to do. Her news is passed from drum to drum, so you'll hear it more than once, louder each time. Act on it just once."
@@ -30,6 +31,7 @@ pub view Jetty(leg: Leg) {
         }
       </div>
     </section>
+    <Practice leg={leg}/>
     <footer>
       <p class="keys">
         <span>"Tap " <KeyCaps keys="left"/> <KeyCaps keys="right"/> " for one stroke."</span>
