@@ -1,6 +1,7 @@
 import ./keys
 import ./scene/scene { Scene }
 import ./screens/jetty { Jetty }
+import ./screens/landing { Landing }
 import ./screens/paddling { Paddling }
 import ./screens/title { Title }
 import ./sound/speaker { Speaker, WebSpeaker }
@@ -24,7 +25,7 @@ view Page() {
       :title => <Title/>
       :jetty => <Jetty leg={voyage.leg}/>
       :river => <Paddling/>
-      :landing => <h1>{voyage.leg.landing}</h1>
+      :landing => <Landing leg={voyage.leg} trip={voyage.trip}/>
     }
   </main>
 }

@@ -1,4 +1,4 @@
-import test_tabs { BrowserTab, css, open_tab }
+import test_tabs { BrowserTab, css, open_tab, wait }
 import ./sound/cues { Cue }
 import ./sound/speaker { Speaker }
 
@@ -28,4 +28,15 @@ pub fn drum_cues() -> List<Cue> {
 // All the drumming so far, with H for a high beat and L for a low one.
 pub fn drumming_heard() -> Text {
   drum_cues().map(cue => if cue.sound == :high_drum { "H" } else { "L" }).join("")
+}
+
+// This paddler takes the first warning before it has fully arrived, and then does nothing more. She
+// hits the other four reefs, in lanes 3, 4, 3 and 2, and ends in lane 1.
+pub fn landed() -> BrowserTab {
+  tab = afloat()
+  tab.set_frame_rate(4)
+  wait(5500ms)
+  tab.press("right")
+  wait(65s)
+  tab
 }
