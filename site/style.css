@@ -9,6 +9,7 @@
   --ink: #2c2119;
   --faded-ink: #6b5a49;
   --rule: #dccdae;
+  --relay: #5b3a9e;
   --high: #d9780f;
   --low: #1f5f6b;
 }
@@ -48,3 +49,8 @@ main { display: grid; grid-template-columns: minmax(0, 1fr); align-items: center
 }
 
 .kicker { color: var(--primary-text); }
+
+/* These say how a message stood when it reached the canoe. */
+.news-good { --verdict: #23694b; }
+.news-stale { --verdict: #a35a00; }
+.news-late { --verdict: #b02525; }

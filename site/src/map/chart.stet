@@ -46,3 +46,10 @@ pub fn streamline(offset: F64) -> Text {
 }
 
 fn line_through(points: [Point]) -> Text { "M" + points.map(point => point.text()).join("L") }
+
+// Moves labels apart until they're `gap` from each other, keeping them in order and on the map.
+pub fn spread(take xs: List<F64>, gap: F64) -> List<F64> {
+  for i in 1..xs.size { xs[i] = max(xs[i], xs[i - 1] + gap) }
+  for i in 0..xs.size { xs[i] = min(xs[i], landing_x - gap * F64(xs.size - 1 - i)) }
+  xs
+}

@@ -39,6 +39,9 @@ pub fn Trip.pots(self) -> Int { max(0, pots_aboard - @mishaps.size) }
 
 pub fn Trip.seconds(self) -> Int { @ticks * tick_ms / 1000 }
 
+// The index of the latest waypoint in the route, as it stood after that many ticks.
+pub fn waypoint_at(ticks: Int) -> Int { (ticks - 1) / ticks_between_waypoints }
+
 pub fn Trip.stroke(edit self, side: Side) -> Bool { @canoe.veer(side) }
 
 // What a lookout would see if she looked now.

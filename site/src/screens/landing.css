@@ -6,4 +6,12 @@ header > div { flex: 1 1 22rem; }
 .map { overflow: hidden; border: 1px solid var(--rule); border-radius: var(--radius); }
 .map svg { display: block; width: 100%; background: #f1e6cd; }
 
+.legend { display: flex; flex-wrap: wrap; gap: .1rem 1.2rem; margin: -.3rem 0 0; padding: 0; color: var(--faded-ink); font-size: .82rem; }
+.legend li { display: flex; align-items: center; gap: .4rem; margin: 0; }
+.key-route { width: 22px; border-top: 2px solid var(--ink); }
+.key-stretch { width: 22px; height: 10px; background: var(--verdict); opacity: .5; }
+.key-hops { width: 22px; border-top: 2px dashed var(--relay); }
+.key-seen, .key-heard { width: 13px; height: 13px; border: 3px solid var(--relay); border-radius: 50%; }
+.key-heard { background: var(--relay); }
+
 @keyframes unfold { from { opacity: 0; } }

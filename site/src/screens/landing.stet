@@ -1,11 +1,13 @@
 // The end of a leg: how it went, and a map of it.
 import extra/zoomable { Zoomable }
 import ../map/chart { Chart }
+import ../map/talk { Talk }
 import ../map/terrain { Terrain }
 import ../rules/legs { Leg }
 import ../rules/trip { Trip, pots_aboard }
 import ../voyage
 import ../wording { clock }
+import ./gossip_list { GossipList }
 
 table greeting(pots: Int) -> Str {
   5     => "Not a drop spilled."
@@ -15,6 +17,8 @@ table greeting(pots: Int) -> Str {
 }
 
 pub view Landing(leg: Leg, trip: Trip) {
+  // News that went wrong makes the best story, so the map opens on the first of that.
+  var chosen: Int = trip.gossip.delivered.find_where(news => news.verdict() != :good) else 0
   live chart = Chart { river_length: trip.river.length }
 
   <article class="sheet">
@@ -33,10 +37,23 @@ pub view Landing(leg: Leg, trip: Trip) {
     </header>
     <div class="map">
       <Zoomable label="Map of your trip">
-        <svg viewBox="0 0 1200 380" role="img" aria-label="The river, with your route down it">
+        <svg viewBox="0 0 1200 388" role="img" aria-label="The river, with your route down it">
           <Terrain trip={trip} chart={@chart}/>
+          <Talk trip={trip} chart={@chart} chosen={@chosen} on.choose={@chosen = value}/>
         </svg>
       </Zoomable>
     </div>
+    <Legend/>
+    <GossipList trip={trip} chosen={@chosen} on.choose={@chosen = value}/>
   </article>
+}
+
+view Legend() {
+  <ul class="legend" aria-label="Key to the map">
+    <li><i class="key-route"></i>"your route"</li>
+    <li><i class="key-stretch news-good"></i>"paddled while news was on its way"</li>
+    <li><i class="key-seen"></i>"where she saw you"</li>
+    <li><i class="key-hops"></i>"drum to drum"</li>
+    <li><i class="key-heard"></i>"where you heard it"</li>
+  </ul>
 }

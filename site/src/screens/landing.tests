@@ -1,5 +1,5 @@
-import test_tabs { css }
-import ../helpers { SilentSpeaker, landed }
+import test_tabs { BrowserTab, css, wait }
+import ../helpers { SilentSpeaker, drumming_heard, landed }
 import ../map/chart { midstream }
 import ../sound/speaker { Speaker }
 
@@ -27,4 +27,40 @@ test "the landing gives the result, and maps the rocks and where they were hit" 
   expect route.ends_with(on_map(240, 1).cut(' ').1 else "no height")
   tab.click("On to Crocodile Bend")
   expect tab.texts(css("h1")) == ["Crocodile Bend"] and tab.count(css(".scene .pot")) == 5
+}
+
+fn number_at(tab: BrowserTab, selector: Str, attribute: Str) -> F64 {
+  tab.attribute(css(selector), attribute)?.to_float() else panic("there's no such number")
+}
+
+test "the gossip is listed, and the chosen message is traced on the map" {
+  set_time_limit(120s)
+  tab = landed()
+  expect tab.texts(css(".message .said"))[..4] == ["clear", "rock, right", "clear", "rock, right"]
+  expect tab.texts(css("tbody tr"))[..2]
+    == ["1 clear Denne 3 2.0 s good", "2 rock, right Denne 2 2.4 s stale"]
+
+  // The first stale message is chosen to begin with. The canoe was seen at 14 m, and went 9.6 m
+  // more.
+  expect tab.texts(css(".story p")) == [
+    "The lookout at Denne saw you in midstream, with a rock 36 m ahead. Her news took 2 drums and 2.4 seconds to reach you. By then you were right of midstream, with nothing in your way.",
+  ]
+  expect number_at(tab, ".journey .seen", "cx").is_near(112.0, 1.0)
+  expect number_at(tab, ".journey .seen", "cy").is_near(midstream(112.0), 1.0)
+  expect number_at(tab, ".journey .heard", "cx").is_near(154.0, 2.0)
+  expect number_at(tab, ".journey .heard", "cy").is_near(midstream(154.0) + 22.0, 1.0)
+  expect tab.count(css(".halo")) == 2
+
+  before = drumming_heard().size
+  tab.click("Hear it")
+  wait(2s)
+  expect drumming_heard()[before..] == "HLHHH"
+
+  tab.click("Earlier message")
+  expect tab.texts(css(".story h3")) == ["“clear”"] and tab.count(css(".halo")) == 3
+  tab.click("Message 3: clear")
+  tab.click("Later message")
+  expect tab.texts(css(".chosen .count")) == ["4"]
+  tab.click(css(".message .count", text: "2"))
+  expect tab.attribute("Message 2: rock, right", "aria-current") == "true"
 }

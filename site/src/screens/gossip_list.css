@@ -1,0 +1,16 @@
+.gossip { display: grid; grid-template-columns: minmax(0, 2fr) minmax(0, 3fr); gap: .7rem; }
+.messages { max-height: max(13.5rem, 100dvh - 37rem); }
+.verdict { color: var(--verdict); font-weight: 600; }
+
+.story { padding: .8rem 1rem; border-radius: var(--radius); background: #f1e6cd; }
+.story h3 { margin: .1rem 0 .4rem; font-size: 1.35rem; }
+.story p { margin: 0; font: 1.08rem / 1.35 var(--font-heading); }
+
+.steps { display: flex; align-items: center; gap: .3rem; }
+.steps h2 { margin: 0 auto 0 0; }
+.steps button { border: 1px solid var(--rule); background: #fffcf4; }
+
+@media (max-width: 860px) {
+  .gossip { grid-template-columns: minmax(0, 1fr); }
+  .messages { max-height: 24rem; }
+}

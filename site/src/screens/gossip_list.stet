@@ -1,0 +1,104 @@
+// Every message of the trip in a table, beside the story of the one that's chosen.
+import fields
+import icons { Icon }
+import extra/data_table { column }
+import ../recital
+import ../rules/message { Delivery, Verdict }
+import ../rules/river { River }
+import ../rules/trip { Trip }
+import ../wording { age_in_seconds, spoken, story_of, village_of }
+import ./notation { Beats }
+
+pub data Entry { number: Int, village: Text, said: Text, drums: Int, age: F64, verdict: Verdict }
+pub Entry is fields.Fields
+
+fn entries(trip: Trip) -> List<Entry> {
+  List.filled_by(trip.gossip.delivered.size, i => {
+    delivery = trip.gossip.delivered[i]
+    Entry {
+      number: i + 1,
+      village: village_of(delivery.message, trip.river),
+      said: spoken(delivery.message.words()),
+      drums: delivery.message.relay.drums().size,
+      age: age_in_seconds(delivery),
+      verdict: delivery.verdict(),
+    }
+  })
+}
+
+pub view GossipList(trip: Trip, chosen: Int, on.choose: Int) {
+  live columns = [
+    column("number", "No."),
+    column("said", "Message"),
+    column("village", "From", cell_class: "wide-only"),
+    column("drums", "Drums", cell_class: "wide-only"),
+    column("age", "Age"),
+    column("verdict", "On arrival"),
+  ]
+  live table = data_table.table(entries(trip), entry => "{entry.number}", @columns, is_paged: false)
+
+  <div class="gossip">
+    if trip.gossip.delivered.get(chosen) is some(delivery) {
+      <Story
+        river={trip.river}
+        delivery={delivery}
+        index={chosen}
+        count={trip.gossip.delivered.size}
+        on.choose={on.choose(value)}
+      />
+    }
+    <data_table.Table
+      table={@table}
+      label="All the gossip"
+      empty="You never held a line long enough to be talked about."
+      class="messages"
+    >
+      view cell(entry, field) {
+        match field {
+          "said" => <button
+            class="link row-link"
+            aria-label="Message {entry.number}: {entry.said}"
+            aria-current={if entry.number == chosen + 1 { "true" }}
+            on.click={on.choose(entry.number - 1)}
+          >
+            {entry.said}
+          </button>
+          "age" => "{entry.age.to_fixed(1)} s"
+          "verdict" => <span class="verdict news-{entry.verdict.name}">{entry.verdict.name}</span>
+          else => "{@table.cell_text(entry, field)}"
+        }
+      }
+    </data_table.Table>
+  </div>
+}
+
+view Story(river: River, delivery: Delivery, index: Int, count: Int, on.choose: Int) {
+  words = delivery.message.words()
+
+  <section class="story">
+    <div class="steps">
+      <h2>"Message {index + 1} of {count}"</h2>
+      <button class="icon small" aria-label="Hear it" on.click={recital.say(words)}>
+        <Icon name={icons.volume_2}/>
+      </button>
+      <button
+        class="icon small"
+        aria-label="Earlier message"
+        on.click={on.choose((index - 1).floor_mod(count))}
+      >
+        <Icon name={icons.chevron_left}/>
+      </button>
+      <button
+        class="icon small"
+        aria-label="Later message"
+        on.click={on.choose((index + 1) % count)}
+      >
+        <Icon name={icons.chevron_right}/>
+      </button>
+    </div>
+    <div aria-live="polite">
+      <h3>"“{spoken(words)}” " <Beats beats={delivery.message.relay.current.beats}/></h3>
+      <p>{story_of(delivery, river)}</p>
+    </div>
+  </section>
+}
