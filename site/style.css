@@ -17,12 +17,16 @@
 /* Each leg is paddled at its own time of day. */
 .at-dawn { --sky: #c9c3cf; --fog: #f0dccb; --wisp: #fbeee0; --glow: #fff8e8; --water: #2c5a60; --shore: #34494a; --on-fog: #2c2119; }
 .at-noon { --sky: #b4cfcb; --fog: #dfe8d6; --wisp: #f2f6e8; --glow: #fffff0; --water: #33583c; --shore: #2f4a35; --on-fog: #1f2a1d; }
-.at-dusk { --sky: #a58aa8; --fog: #e5b08f; --wisp: #f3c9a4; --glow: #ffe9bd; --water: #3b3152; --shore: #3d2a3e; --on-fog: #2a1822; }
+.at-dusk { --sky: #bda3bd; --fog: #e5b08f; --wisp: #f3c9a4; --glow: #ffe9bd; --water: #3b3152; --shore: #3d2a3e; --on-fog: #2a1822; }
 .at-night { --sky: #0c1428; --fog: #293a55; --wisp: #3d5170; --glow: #b7c9e6; --water: #060e1b; --shore: #080f1c; --on-fog: #f1ead9; }
 
+.paddling { --high: #a8401f; }
 .at-night .paddling { --low: #7cc7d2; --high: #ffb454; }
 
 main { display: grid; grid-template-columns: minmax(0, 1fr); align-items: center; isolation: isolate; min-height: 100dvh; }
+
+main { --secondary: #eee1c4; --accent: #eee1c4; --background: var(--paper); --border: var(--rule); }
+dialog { background: var(--paper); color: var(--ink); }
 
 /* A sheet of paper that's laid over the scene. */
 .sheet {

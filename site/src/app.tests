@@ -15,3 +15,12 @@ test "the fog closes over the village, and hides a reef until the bow is nearly 
   wait(1s)
   expect tab.count(css(".scene .pot")) == 4
 }
+
+test "the screens fit a phone" {
+  tab = open_tab("/")
+  tab.resize(360, 700)
+  for next in ["The Long Dark", "Push off", "Pause"] {
+    expect not tab.overflows_horizontally(css("html, main > :last-child"))
+    tab.click(next)
+  }
+}

@@ -45,7 +45,7 @@ pub fn story_of(delivery: Delivery, river: River) -> Text {
   outcome: Text = match delivery.verdict() {
     :good => "It still held when you heard it."
     :stale => "By then you were {describe(delivery.truth)}."
-    :late => "By then the danger was behind you."
+    :late => "By then you had already reached the danger."
   }
 
   "The lookout at {village_of(sent, river)} saw you {describe(sent.seen)}. "

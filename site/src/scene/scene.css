@@ -1,6 +1,9 @@
 .scene { position: fixed; inset: 0; z-index: -1; overflow: hidden; background: var(--fog); }
 svg { display: block; width: 100%; height: 100%; }
 
+/* A phone on its side gives up some of the canoe, to keep some sky for the words. */
+@media (max-height: 480px) { svg { height: 120%; } }
+
 .sky { stop-color: var(--sky); }
 .fog { stop-color: var(--fog); }
 .water { stop-color: var(--water); }

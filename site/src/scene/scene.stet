@@ -1,7 +1,7 @@
 // The view from the canoe, which fills the window behind every screen.
 import ../rules/trip { Trip }
 import ./bow { Bow, Stroke }
-import ./camera { Camera, horizon, in_meters }
+import ./camera { Camera, ease, horizon, in_meters }
 import ./rings { Rings }
 import ./shore { Shore }
 import ./water { Currents, Hazards, Reeds, Ripples }
@@ -17,7 +17,13 @@ pub view Scene(trip: Trip, camera: Camera, stroke: Stroke?, is_night: Bool) {
       <Air/>
       <Ripples camera={camera}/>
       <rect width="1600" height="1000" fill="url(#veil)"/>
-      <circle cx="1010" cy="290" r="420" fill="url(#sun)"/>
+      <circle
+        cx="1090"
+        cy="330"
+        r="420"
+        fill="url(#sun)"
+        opacity={1.0 - 0.7 * ease(camera.along / 14.0)}
+      />
       <Shore camera={camera} river_length={in_meters(trip.river.length)}/>
       <Rings trip={trip}/>
       <Currents camera={camera} currents={trip.river.currents}/>

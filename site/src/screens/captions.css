@@ -12,9 +12,6 @@ p { margin: 0; }
 
 .in-the-air > span { justify-self: end; }
 
-.arrived { animation: linger 4s both; }
 .words { display: flex; justify-content: center; gap: clamp(1rem, 4vmin, 2rem); font-size: clamp(.9rem, 2.6vmin, 1.3rem); }
 .words b { display: block; font: 600 clamp(2.3rem, 9vmin, 4.5rem) / 1.2 var(--font-heading); }
 .age { margin-top: .4rem; font: italic 1.1rem var(--font-heading); }
-
-@keyframes linger { 60% { opacity: 1; } to { opacity: .35; } }

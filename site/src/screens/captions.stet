@@ -55,7 +55,9 @@ view InTheAir(trip: Trip, message: Message) {
 view Arrived(trip: Trip, news: Delivery) {
   seconds = (trip.ticks - news.message.seen_at_tick) * tick_ms / 1000
 
-  <div class="arrived">
+  ticks_left = news.heard_at_tick + lingering_ticks - trip.ticks
+
+  <div style.opacity="{min(100, 2 * ticks_left)}%">
     <p class="words">
       for i, phrase in news.message.words() key i {
         <span>

@@ -1,9 +1,9 @@
-.gossip { display: grid; grid-template-columns: minmax(0, 2fr) minmax(0, 3fr); gap: .7rem; }
-.messages { max-height: max(13.5rem, 100dvh - 37rem); }
+.gossip { display: grid; grid-template-columns: minmax(0, 2fr) minmax(0, 3fr); gap: .7rem 1.4rem; }
+.messages { width: auto; margin: 0; border-radius: var(--radius); max-height: max(13.5rem, 100dvh - 37rem); }
 .verdict { color: var(--verdict); font-weight: 600; }
 
 .story { padding: .8rem 1rem; border-radius: var(--radius); background: #f1e6cd; }
-.story h3 { margin: .1rem 0 .4rem; font-size: 1.35rem; }
+.story h3 { margin: .4rem 0 .6rem; font: 600 1.3rem var(--font-heading); }
 .story p { margin: 0; font: 1.08rem / 1.35 var(--font-heading); }
 
 .steps { display: flex; align-items: center; gap: .3rem; }

@@ -28,12 +28,12 @@ fn entries(trip: Trip) -> List<Entry> {
 
 pub view GossipList(trip: Trip, chosen: Int, on.choose: Int) {
   live columns = [
-    column("number", "No."),
-    column("said", "Message"),
-    column("village", "From", cell_class: "wide-only"),
-    column("drums", "Drums", cell_class: "wide-only"),
-    column("age", "Age"),
-    column("verdict", "On arrival"),
+    column("number", "No.", width: 72),
+    column("said", "Message", width: 160),
+    column("village", "From", width: 96),
+    column("drums", "Drums", width: 96),
+    column("age", "Age", width: 84),
+    column("verdict", "On arrival", width: 130),
   ]
   live table = data_table.table(entries(trip), entry => "{entry.number}", @columns, is_paged: false)
 
@@ -52,6 +52,7 @@ pub view GossipList(trip: Trip, chosen: Int, on.choose: Int) {
       label="All the gossip"
       empty="You never held a line long enough to be talked about."
       class="messages"
+      cards={false}
     >
       view cell(entry, field) {
         match field {

@@ -18,7 +18,7 @@
 .phrase:hover { border-color: var(--primary); }
 .phrase:active { background: var(--rule); }
 .phrase b { margin-right: auto; font: 600 1.3rem var(--font-heading); }
-.phrase small { color: var(--faded-ink); }
+.phrase small { width: 100%; color: var(--faded-ink); }
 .written { width: 100%; font-size: 1.15rem; }
 
 footer { display: flex; flex-wrap: wrap; align-items: center; justify-content: end; gap: .5rem; }

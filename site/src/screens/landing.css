@@ -3,8 +3,11 @@
 header { display: flex; flex-wrap: wrap; align-items: center; gap: .5rem; }
 header > div { flex: 1 1 22rem; }
 
-.map { overflow: hidden; border: 1px solid var(--rule); border-radius: var(--radius); }
+.map { position: relative; aspect-ratio: 1200 / 388; overflow: hidden; border: 1px solid var(--rule); border-radius: var(--radius); }
 .map svg { display: block; width: 100%; background: #f1e6cd; }
+
+/* The zoom buttons stand in a column, clear of the last labels. */
+.map :global(div:has(> button)) { display: flex; flex-direction: column; }
 
 .legend { display: flex; flex-wrap: wrap; gap: .1rem 1.2rem; margin: -.3rem 0 0; padding: 0; color: var(--faded-ink); font-size: .82rem; }
 .legend li { display: flex; align-items: center; gap: .4rem; margin: 0; }
@@ -13,5 +16,7 @@ header > div { flex: 1 1 22rem; }
 .key-hops { width: 22px; border-top: 2px dashed var(--relay); }
 .key-seen, .key-heard { width: 13px; height: 13px; border: 3px solid var(--relay); border-radius: 50%; }
 .key-heard { background: var(--relay); }
+
+@media (max-width: 600px) { .map { aspect-ratio: 500 / 388; } }
 
 @keyframes unfold { from { opacity: 0; } }

@@ -1,6 +1,6 @@
 // The end of a leg: how it went, and a map of it.
-import extra/zoomable { Zoomable }
-import ../map/chart { Chart }
+import extra/zoomable { Zoom, Zoomable }
+import ../map/chart { Chart, map_width }
 import ../map/talk { Talk }
 import ../map/terrain { Terrain }
 import ../rules/legs { Leg }
@@ -19,7 +19,6 @@ table greeting(pots: Int) -> Str {
 pub view Landing(leg: Leg, trip: Trip) {
   // News that went wrong makes the best story, so the map opens on the first of that.
   var chosen: Int = trip.gossip.delivered.find_where(news => news.verdict() != :good) else 0
-  live chart = Chart { river_length: trip.river.length }
 
   <article class="sheet">
     <header>
@@ -30,28 +29,51 @@ pub view Landing(leg: Leg, trip: Trip) {
         <h1 tabindex="-1" autofocus>{greeting(trip.pots())}</h1>
       </div>
       <button class="ghost" on.click={voyage.leave()}>"All legs"</button>
-      <button on.click={voyage.choose(leg)}>"Paddle it again"</button>
+      <button on.click={voyage.choose(leg)}>"Again, with new rocks"</button>
       if leg.next() is some(next) {
         <button class="primary" on.click={voyage.choose(next)}>"On to {next.title}"</button>
       }
     </header>
-    <div class="map">
-      <Zoomable label="Map of your trip">
-        <svg viewBox="0 0 1200 388" role="img" aria-label="The river, with your route down it">
-          <Terrain trip={trip} chart={@chart}/>
-          <Talk trip={trip} chart={@chart} chosen={@chosen} on.choose={@chosen = value}/>
-        </svg>
-      </Zoomable>
-    </div>
+    <TripMap trip={trip} chosen={@chosen} on.choose={@chosen = value}/>
     <Legend/>
     <GossipList trip={trip} chosen={@chosen} on.choose={@chosen = value}/>
   </article>
 }
 
+view TripMap(trip: Trip, chosen: Int, on.choose: Int) {
+  // The whole river is too small to read on a phone, so there it opens on just a part.
+  var zoom = Zoom.new(scale: if Window.matches_media("(max-width: 600px)") { 2.4 } else { 1.0 })
+  live chart = Chart { river_length: trip.river.length }
+
+  task keep_chosen_in_view {
+    restart on chosen
+
+    news = trip.gossip.delivered.get(chosen) else return
+    x = @chart.position(news.truth.position).x / map_width
+    margin = 0.5 / @zoom.scale
+    @zoom = Zoom.new(scale: @zoom.scale, x: x.clamp(margin, 1.0 - margin))
+  }
+
+  <div class="map">
+    <Zoomable label="Map of your trip" zoom={edit @zoom} fills={true}>
+      <svg
+        viewBox="0 0 {map_width} 388"
+        role="img"
+        aria-label="The river, with your route and the gossip"
+      >
+        <Terrain trip={trip} chart={@chart}/>
+        <Talk trip={trip} chart={@chart} chosen={chosen} on.choose={on.choose(value)}/>
+      </svg>
+    </Zoomable>
+  </div>
+}
+
 view Legend() {
   <ul class="legend" aria-label="Key to the map">
     <li><i class="key-route"></i>"your route"</li>
-    <li><i class="key-stretch news-good"></i>"paddled while news was on its way"</li>
+    <li><i class="key-stretch news-good"></i>"news on its way, which arrived good"</li>
+    <li><i class="key-stretch news-stale"></i>"stale"</li>
+    <li><i class="key-stretch news-late"></i>"late"</li>
     <li><i class="key-seen"></i>"where she saw you"</li>
     <li><i class="key-hops"></i>"drum to drum"</li>
     <li><i class="key-heard"></i>"where you heard it"</li>

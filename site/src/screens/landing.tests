@@ -50,6 +50,8 @@ test "the gossip is listed, and the chosen message is traced on the map" {
   expect number_at(tab, ".journey .heard", "cx").is_near(154.0, 2.0)
   expect number_at(tab, ".journey .heard", "cy").is_near(midstream(154.0) + 22.0, 1.0)
   expect tab.count(css(".halo")) == 2
+  expect tab.bounding_box(css(".map svg:has(.route)")).x
+    .is_near(tab.bounding_box(css(".map")).x, 3.0)
 
   before = drumming_heard().size
   tab.click("Hear it")

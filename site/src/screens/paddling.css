@@ -21,13 +21,20 @@ h1 { margin: 0; font-size: clamp(1rem, 4vw, 1.4rem); }
 .reminder li { display: grid; justify-items: center; margin: 0; }
 
 @media (min-width: 1150px) { .reminder { margin: -4.6rem auto 3rem; } }
-@media (max-width: 560px) { header :global(button span) { display: none; } }
+@media (max-width: 560px), (max-height: 480px) { header :global(button span) { display: none; } }
+@media (max-width: 560px) { .reminder { display: grid; grid-template-columns: repeat(4, auto); } }
+
+@media (max-height: 480px) and (min-width: 780px) {
+  .progress { flex-basis: 12rem; }
+  .reminder { column-gap: .6rem; margin: -4.6rem auto 0; font-size: .75rem; }
+}
 
 .notice { margin: auto 0 0; text-align: center; }
 .notice span { display: inline-block; padding: .5rem 1.1rem; border-radius: 2rem; background: #21160fd9; color: var(--paper); font-size: 1.1rem; }
 
 footer { display: flex; gap: clamp(.4rem, 1.5vw, 1rem); }
 .choices { justify-content: end; }
+h2 { font: 600 1.6rem var(--font-heading); }
 
 .control {
   display: flex;

@@ -86,6 +86,7 @@ view PaceButton(pace: Pace, children: view()) {
 view Paused() {
   <dialog.Dialog aria-label="Paused" on.close={voyage.resume()}>
     <h2>"The river waits"</h2>
+    <p>"Tap left or right for one stroke. Hold up to hurry, or down to wait."</p>
     <footer class="choices">
       <button on.click={voyage.start_over()}>"Back to the jetty"</button>
       <button class="primary" autofocus on.click={voyage.resume()}>"Paddle on"</button>

@@ -10,7 +10,7 @@
 }
 
 h1 { margin: 0; font-size: clamp(2.4rem, 5.4vw, 5.5rem); line-height: 1.1; letter-spacing: -.02em; }
-hgroup p { max-width: 29rem; margin: .8rem auto; color: inherit; font: italic 1.25rem / 1.4 var(--font-heading); }
+hgroup p { max-width: 29rem; margin: .8rem auto; color: inherit; font: italic 1.25rem / 1.4 var(--font-heading); text-wrap: balance; }
 hgroup p, .title > small { color: inherit; text-shadow: 0 0 .6em var(--fog), 0 0 .3em var(--fog); }
 .start { height: auto; padding: .8rem 2rem; border-radius: 2rem; font-size: 1.15rem; }
 
@@ -31,7 +31,7 @@ nav button {
 }
 
 nav button:hover { translate: 0 -3px; }
-nav b { font: 600 1.15rem var(--font-heading); }
+nav b { font: 600 clamp(1rem, 1.6vw, 1.2rem) var(--font-heading); }
 
 .hour {
   margin-bottom: .4rem;
@@ -50,3 +50,8 @@ nav b { font: 600 1.15rem var(--font-heading); }
 }
 
 @media (max-width: 759px) { nav { margin-top: .5rem; } }
+
+@media (max-height: 480px) {
+  .title { gap: .4rem; padding-top: .5rem; }
+  hgroup p { margin: .3rem auto; font-size: 1rem; }
+}
