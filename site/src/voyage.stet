@@ -1,9 +1,11 @@
 // The trip that's under way, what the paddler is doing, and the clock that drives them.
 import router
+import ./logbook
 import ./notices
 import ./rules/canoe { Pace, tick_ms }
 import ./rules/legs { Leg }
 import ./rules/river { River, Side }
+import ./rules/score { Score }
 import ./rules/trip { Trip }
 import ./scene/bow { Stroke }
 import ./scene/camera { Camera }
@@ -151,5 +153,11 @@ task flow {
     @camera.follow(@trip.canoe, unspent_ms / F64(tick_ms), frame_ms / 1000.0)
   }
 
+  land()
+}
+
+fn land() {
+  logbook.record(@leg, Score { pots: @trip.pots(), seconds: @trip.seconds() })
+  Speaker.play(Cue { sound: :welcome, loudness: 0.35, remoteness: 0.2 }, 0.0)
   @stage = :landing
 }

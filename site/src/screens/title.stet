@@ -1,8 +1,12 @@
 // The first screen, with a choice of legs.
+import ../logbook
 import ../rules/legs { Leg }
 import ../voyage
+import ../wording { clock }
 
 pub view Title() {
+  live next = logbook.first_unpaddled_leg else Leg.night
+
   <div class="title">
     <hgroup>
       <h1>"The Drums Say Left"</h1>
@@ -10,8 +14,8 @@ pub view Title() {
         "You can't see through the fog. The drummers on the banks can see you, or at least where you were a few moments ago."
       </p>
     </hgroup>
-    <button class="primary start" autofocus on.click={voyage.choose(:dawn)}>
-      "Learn the drums"
+    <button class="primary start" autofocus on.click={voyage.choose(@next)}>
+      if @next == :dawn { "Learn the drums" } else { "On to {@next.title}" }
     </button>
     <small>"Best with sound on. There are captions too."</small>
     <nav aria-label="Legs of the river">
@@ -19,6 +23,13 @@ pub view Title() {
         <button class="plain" aria-label={leg.title} on.click={voyage.choose(leg)}>
           <span class="hour at-{leg.name}">{leg.name}</span>
           <b>{leg.title}</b>
+          <small class="muted">
+            if logbook.best(leg) is some(best) {
+              "Best: {best.pots.with_noun("pot", "pots")} in {clock(best.seconds)}"
+            } else {
+              "Not yet paddled"
+            }
+          </small>
         </button>
       }
     </nav>

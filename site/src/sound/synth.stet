@@ -4,7 +4,17 @@ import random
 
 pub const sample_rate = 32000.0
 
-pub type Sound = low_drum | high_drum | splash | swirl | crash | snap | grunt | bird | river
+pub type Sound =
+  | low_drum
+  | high_drum
+  | splash
+  | swirl
+  | crash
+  | snap
+  | grunt
+  | bird
+  | welcome
+  | river
 
 // A drumskin's modes: each one's frequency as a multiple of the lowest, its strength, and how fast
 // it dies away.
@@ -22,6 +32,7 @@ pub fn samples(sound: Sound) -> List<F32> {
     :snap => mix(burst(0.3, 4000.0, 45.0), wash(0.6, 900.0))
     :grunt => grunt()
     :bird => bird()
+    :welcome => welcome()
     :river => return river().map(sample => F32(sample))
   })
 }
@@ -135,4 +146,15 @@ fn bird() -> List<F64> {
     chirp = time.floor_mod(0.22)
     (tau * chirp * (2700.0 - 2600.0 * chirp)).sin() * (pi * chirp / 0.22).sin().powi(6)
   })
+}
+
+// A rising run on a thumb piano, which greets the canoe at the landing.
+fn welcome() -> List<F64> {
+  var tune = List<F64>()
+  for n, pitch in [392.0, 440.0, 523.0, 659.0, 587.0, 784.0] {
+    note = wave(1.2, time => (tau * pitch * time).sin() * (-5.0 * time).exp())
+    tune = mix(tune, mix(note, blip(5.4 * pitch, 0.0, 0.2)), start: 0.13 * F64(n))
+  }
+
+  tune
 }
