@@ -13,9 +13,11 @@ pub view Talk(trip: Trip, chart: Chart, chosen: Int, on.choose: Int) {
 
   for i, delivery in @news key i {
     label = Point { x: @label_xs[i], y: label_y }
+    // The keyboard chooses a message from the table instead.
     <g
       class="message news-{delivery.verdict().name}"
       class.chosen={i == chosen}
+      role="presentation"
       on.click={on.choose(i)}
     >
       <path class="stretch" d={stretch(trip, chart, delivery)}/>
