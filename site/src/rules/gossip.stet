@@ -1,5 +1,6 @@
 // When the drums speak. They take turns, so there's only ever one message in the air.
 import ./canoe { tick_ms }
+import ./hazards { meter }
 import ./lookout { Sighting }
 import ./message { Delivery, Message }
 import ./phrases { Beat, decode, encode }
@@ -8,6 +9,9 @@ import ./river { River }
 pub const beat_ms = 200
 
 const beat_ticks = beat_ms / tick_ms
+
+// Nobody starts a message this close to the landing, where it would be cut short.
+const hailing_distance = 10 * meter
 
 pub data Drumbeat { drum: Size, beat: Beat }
 
@@ -28,6 +32,7 @@ pub fn beats_until_next(played: [Beat]) -> Int {
 pub fn Gossip.spot(edit self, river: River, now: Sighting, tick: Int) {
   if @in_the_air is not none or tick < @quiet_until_tick { return }
   if now.most_urgent() is none and @was_last_clear() { return }
+  if now.position.along > river.length - hailing_distance { return }
   lookout = river.lookout_for(now.position.along) else return
   @in_the_air = Message(now, tick, lookout)
 }

@@ -78,3 +78,8 @@ test "a warning is repeated after a rest, but clear is said once" {
   expect warned.delivered.map(it => it.message.seen_at_tick) == [20, 240]
   expect safe.delivered.map(it => it.message.words()) == [[:clear]]
 }
+
+test "no message starts so near the landing that it couldn't finish" {
+  var gossip = Gossip()
+  expect listen(edit gossip, 59, 2, 0, 100) == []
+}

@@ -1,4 +1,7 @@
+import random
 import ./hazards { meter }
+import ./legs { Leg }
+import ./phrases { Phrase, encode }
 import ./river { Current }
 
 // A river of 60 meters, with the dangers halfway down it.
@@ -64,4 +67,48 @@ test "a current carries the canoe one lane over" {
   var trip = Trip(River { length: 20 * meter, sight: 20 * meter, currents })
   expect paddle_for(edit trip, 9, :drift) == [:swept(:right)]
   expect trip.canoe.position().lane == 3 and trip.pots() == 5
+}
+
+// A plain account of which hazard is most urgent, which walks down the canoe's lane from the bow.
+fn first_word(trip: Trip) -> Phrase {
+  here = trip.canoe.position()
+  for hazard in trip.hazards.sorted_by(it => it.along) {
+    if hazard.along <= here.along or hazard.along > here.along + trip.river.sight { continue }
+    if hazard.danger == :rock(here.lane) { return :rock }
+    if hazard.danger == :crocodile { return :crocodile }
+    if hazard.danger == :hippo { return :hippo }
+  }
+
+  :clear
+}
+
+test "however wildly it's paddled, every beat that sounded is in the gossip at the landing" {
+  set_time_limit(120s)
+  for seed in 0..200 {
+    var rng = random.new(seed), pace = Pace.drift
+    var trip = Trip(River(Leg.all[seed % 4], seed))
+    var sounded = List<Drumbeat>(), urgent_at_tick: List<Phrase> = [:clear]
+    while not trip.has_landed() {
+      if rng.chance(0.01) { _ = trip.stroke(Side.all[rng.below(2)]) }
+      if rng.chance(0.005) { pace = Pace.all[rng.below(3)] }
+      for event in trip.tick(pace) {
+        if event is :drumbeat(beat) { sounded.push(beat) }
+      }
+
+      urgent_at_tick.push(first_word(trip))
+    }
+
+    var recorded = List<Drumbeat>()
+    for news in trip.gossip.delivered {
+      words = news.message.words()
+      expect words[0] == urgent_at_tick[news.message.seen_at_tick]
+      expect waypoint_at(news.heard_at_tick) < trip.route.size
+      for drum in news.message.relay.drums() {
+        recorded.append(encode(words).map(beat => Drumbeat { drum, beat }))
+      }
+    }
+
+    expect trip.gossip.in_the_air is none
+    expect sounded == recorded
+  }
 }
