@@ -1,5 +1,5 @@
-import test_tabs { css, open_tab, wait }
-import ./helpers { SilentSpeaker }
+import test_tabs { BrowserTab, css, open_tab, wait }
+import ./helpers { SilentSpeaker, meters_left }
 
 with test_tabs, Speaker = SilentSpeaker {}
 
@@ -23,4 +23,49 @@ test "the screens fit a phone" {
     expect not tab.overflows_horizontally(css("html, main > :last-child"))
     tab.click(next)
   }
+}
+
+test "following the captions gets all the honey past rocks, hippos, currents and a crocodile" {
+  set_time_limit(180s)
+  tab = open_tab("/?leg=dusk&river=3")
+  tab.set_frame_rate(4)
+  tab.click("Captions")
+  tab.click("Push off")
+  var words = List<Text>(), notices: List<Text> = [""]
+  while meters_left(tab) > 28 {
+    wait(500ms)
+    shown = tab.texts(css(".words b"))
+    if shown != words { obey(tab, shown) }
+    words = shown
+    notice = tab.texts(css(".notice span")).join("")
+    if notice != notices.last() {
+      react(tab, notice)
+      notices.push(notice)
+    }
+  }
+
+  expect tab.count(css(".scene .pot")) == 5
+  expect notices.count(notice => notice.contains("hippo wades off")) == 2
+  expect notices.count(notice => notice.starts_with("A current")) == 2
+  expect notices.has("Jaws snap behind you. You're past.")
+}
+
+fn obey(tab: BrowserTab, words: [Text]) {
+  if words.is_empty() { return }
+  set_held(tab, "Hurry", "up", words.has("hurry"))
+  set_held(tab, "Wait", "down", words.has("wait"))
+  for word in words {
+    if word == "left" or word == "right" { tab.press(word) }
+  }
+}
+
+fn set_held(tab: BrowserTab, button: Str, key: Str, is_wanted: Bool) {
+  if (tab.attribute(button, "aria-pressed") == "true") == is_wanted { return }
+  if is_wanted { tab.key_down(key) } else { tab.key_up(key) }
+}
+
+// The lesson says to take back a current's stroke.
+fn react(tab: BrowserTab, notice: Str) {
+  if notice == "A current carries you one stroke left." { tab.press("right") }
+  if notice == "A current carries you one stroke right." { tab.press("left") }
 }

@@ -20,6 +20,8 @@ pub type Gossip {
   pub readonly delivered: List<Delivery> = [],
   quiet_until_tick: Int = 2 * beat_ticks,
 }
+  // Nobody is ever handed half a message.
+  claim every news in @delivered { news.message.relay.is_told() }
 
 pub fn Gossip.new() -> Gossip { Gossip {} }
 
@@ -43,6 +45,13 @@ fn Gossip.was_last_clear(self) -> Bool {
 
 // Plays a beat of the message that's in the air, if one is due.
 pub fn Gossip.play(edit self, river: River, now: Sighting, tick: Int) -> Drumbeat? {
+  // What's delivered is the message that was in the air, with the sighting that it began with.
+  claim @delivered == old @delivered
+    or (old @in_the_air is some(before)
+      and @delivered.last() is some(news)
+      and @delivered == old @delivered + [news]
+      and news.message.seen == before.seen)
+
   if tick < @quiet_until_tick { return none }
   var message = try @in_the_air.take()
   beat = message.strike() else panic("a message in the air always has a beat to come")

@@ -1,4 +1,4 @@
-import test_tabs { wait }
+import test_tabs { css, open_tab, wait }
 import ../helpers { SilentSpeaker, afloat, drum_cues, drumming_heard, meters_left }
 
 with test_tabs
@@ -34,4 +34,13 @@ test "a pause silences the drums and the river, and loses no beat" with Speaker 
   tab.click("Paddle on")
   wait(1500ms)
   expect drumming_heard() == "LHL" + "LHL" + "LHL"
+}
+
+// This needs the real speaker, since a page that's being reloaded can't reach a test's fake one.
+test "clicking about at random breaks nothing" {
+  set_time_limit(180s)
+  tab = open_tab("/")
+  tab.set_frame_rate(4)
+  tab.run_random_steps(60)
+  expect tab.count(css("h1")) == 1
 }
