@@ -16,6 +16,6 @@
 .seen { fill: #fff; stroke-width: 3; }
 .heard { fill: var(--relay); stroke: #fff; }
 
-@media (prefers-reduced-motion: no-preference) { .hops { animation: travel .7s linear infinite; } }
+@media (prefers-reduced-motion: no-preference) { .hops { animation: travel .7s linear 8; } }
 
 @keyframes travel { to { stroke-dashoffset: -14; } }

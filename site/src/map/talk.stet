@@ -32,7 +32,7 @@ pub view Talk(trip: Trip, chart: Chart, chosen: Int, on.choose: Int) {
     </g>
   }
   if @news.get(chosen) is some(delivery) {
-    <Journey trip={trip} chart={chart} delivery={delivery}/>
+    <Journey key={chosen} trip={trip} chart={chart} delivery={delivery}/>
   }
 }
 

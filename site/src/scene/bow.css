@@ -22,11 +22,9 @@
 
 @media (prefers-reduced-motion: no-preference) {
   .bobbing { transform-origin: 800px 1100px; animation: bob 2.6s ease-in-out infinite alternate; }
-  .wake { animation: trail 1.4s linear infinite; }
 }
 
 @keyframes bob { from { transform: rotate(-.6deg); } to { transform: translateY(9px) rotate(.6deg); } }
-@keyframes trail { to { stroke-dashoffset: -140; } }
 @keyframes spread { from { opacity: .8; transform: scale(.2); } to { transform: translateY(70px) scale(1.4); } }
 
 @keyframes pull {

@@ -1,5 +1,6 @@
 // The front of the canoe, with its cargo and the paddle.
 import ../rules/river { Side }
+import ./camera { Camera }
 
 // The number tells one stroke from the next, so that each is animated afresh.
 pub data Stroke { number: Int, side: Side }
@@ -9,11 +10,15 @@ const pot_places = [
   (800, 838, 0.72), (762, 900, 0.9), (840, 904, 0.9), (738, 990, 1.15), (858, 996, 1.2),
 ]
 
-pub view Bow(lean: F64, pots: Int, stroke: Stroke?, has_lantern: Bool) {
-  <g transform="rotate({lean * 11.0} 800 1250)">
+pub view Bow(camera: Camera, pots: Int, stroke: Stroke?, has_lantern: Bool) {
+  <g transform="rotate({camera.lean * 11.0} 800 1250)">
     if stroke is some(latest) { <Paddle key={latest.number} side={latest.side}/> }
     <g class="bobbing">
-      <path class="wake" d="M800 742Q640 820 500 1060M800 742Q960 820 1100 1060"/>
+      <path
+        class="wake"
+        stroke-dashoffset={-60.0 * camera.along}
+        d="M800 742Q640 820 500 1060M800 742Q960 820 1100 1060"
+      />
       <path d="M800 715Q610 850 548 1090H1052Q990 850 800 715" fill="#04141a" opacity=".3"/>
       <Hull/>
       for i, place in pot_places key i {
@@ -77,7 +82,7 @@ view Lantern() {
 }
 
 view Paddle(side: Side) {
-  <g transform="translate(800 0) scale({side.sign} 1)">
+  <g transform="translate(780 -40) scale({side.sign} 1)">
     <ellipse class="splash" cx="370" cy="850" rx="110" ry="30"/>
     <g class="paddle">
       <path d="M170 1120L318 916" stroke="#7a4a29" stroke-width="17" stroke-linecap="round"/>

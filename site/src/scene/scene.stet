@@ -29,7 +29,7 @@ pub view Scene(trip: Trip, camera: Camera, stroke: Stroke?, is_night: Bool) {
       <Currents camera={camera} currents={trip.river.currents}/>
       <Reeds camera={camera}/>
       <Hazards camera={camera} hazards={trip.hazards}/>
-      <Bow lean={camera.lean} pots={trip.pots()} stroke={stroke} has_lantern={is_night}/>
+      <Bow camera={camera} pots={trip.pots()} stroke={stroke} has_lantern={is_night}/>
     </svg>
     for _ in 0..4 { <div class="wisp"></div> }
   </div>

@@ -9,7 +9,4 @@
   stroke-width: 2.5;
   stroke-linecap: round;
   stroke-dasharray: 90 40 20 50;
-  animation: stream .45s linear infinite;
 }
-
-@keyframes stream { to { stroke-dashoffset: -200; } }

@@ -90,6 +90,7 @@ pub view Currents(camera: Camera, currents: [Current]) {
       >
         <path
           class="current"
+          stroke-dashoffset={-160.0 * camera.along}
           transform="scale({current.toward.sign} 1) translate({scatter(streak) * 160.0} 0)"
           d="M-580 0q50 -9 100 0t100 0 100 0 100 0 100 0 100 0 100 0 100 0 100 0 100 0"
         />

@@ -22,6 +22,15 @@ const drum_modes = [
   (1.0, 1.0, 1.0), (1.59, 0.3, 2.2), (2.0, 0.32, 1.6), (2.65, 0.12, 3.5), (3.0, 0.1, 3.0),
 ]
 
+// White noise, by Park and Miller's generator. It's much quicker in a browser than `random` is.
+type Hiss { state: F64 }
+
+fn Hiss.next(edit self) -> F64 {
+  modulus = 2147483647.0
+  @state = (@state * 16807.0).floor_mod(modulus)
+  2.0 * @state / modulus - 1.0
+}
+
 pub fn samples(sound: Sound) -> List<F32> {
   finish(match sound {
     :low_drum => drum(174.0, 11.0)
@@ -39,10 +48,10 @@ pub fn samples(sound: Sound) -> List<F32> {
 
 // How a clap would ring between the banks. Each ear gets its own seed.
 pub fn echo(rate: F64, seed: Int) -> List<F32> {
-  var rng = random.new(seed)
+  var hiss = Hiss { state: F64(seed) * 104729.0 + 1.0 }
   List.filled_by(
     (1.4 * rate).to_int_clamped(1, 1_000_000),
-    n => F32((2.0 * rng.float() - 1.0) * (-5.0 * F64(n) / rate).exp()),
+    n => F32(hiss.next() * (-5.0 * F64(n) / rate).exp()),
   )
 }
 
@@ -52,10 +61,10 @@ fn wave(seconds: F64, at_time: fn(F64) -> F64) -> List<F64> {
 
 // Noise that's muffled above `cutoff`, with a loudness that follows `envelope`.
 fn noise(seconds: F64, cutoff: F64, envelope: fn(F64) -> F64) -> List<F64> {
-  var rng = random.new(7), level = 0.0
+  var hiss = Hiss { state: 7.0 }, level = 0.0
   smoothing = 1.0 - (-tau * cutoff / sample_rate).exp()
   wave(seconds, time => {
-    level += (2.0 * rng.float() - 1.0 - level) * smoothing
+    level += (hiss.next() - level) * smoothing
     level * envelope(time)
   })
 }
