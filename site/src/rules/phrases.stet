@@ -67,8 +67,5 @@ pub proof fn reads_back(phrases: [Phrase]) {
 
   first = phrases.first() else return
   prove phrases == [first] + phrases[1..]
-  prove drumming(phrases) == beats_of(first) + drumming(phrases[1..])
-  prove first_phrase(drumming(phrases)) == first
-  prove drumming(phrases)[beats_of(first).size..] == drumming(phrases[1..])
   reads_back(phrases[1..])
 }
