@@ -29,9 +29,12 @@ spec fn is_in_path(hazard: Hazard, position: Position) -> Bool {
   hazard.danger is not :rock(_) or hazard.danger == :rock(position.lane)
 }
 
+spec fn is_fiercer(one: Danger, other: Danger) -> Bool {
+  (one == :hippo and other != :hippo) or (one == :crocodile and other is :rock(_))
+}
+
 spec fn is_more_urgent(one: Hazard, other: Hazard) -> Bool {
-  one.along < other.along
-    or (one.along == other.along and fierceness(one.danger) > fierceness(other.danger))
+  one.along < other.along or (one.along == other.along and is_fiercer(one.danger, other.danger))
 }
 
 // The hazard that the canoe would meet first if it held its line. A tie goes to the fiercer one.
