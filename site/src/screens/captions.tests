@@ -36,3 +36,12 @@ test "once the advice is taken the drums say clear, and then the caption goes" {
   wait(3500ms)
   expect tab.texts(css(".words b")) == []
 }
+
+test "a caption gives the stale advice, even if the canoe has already moved" {
+  tab = afloat()
+  tab.click("Captions")
+  wait(5s)
+  tab.press("right")
+  wait(2s)
+  expect tab.texts(css(".words b")) == ["rock", "right"]
+}

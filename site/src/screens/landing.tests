@@ -49,6 +49,13 @@ test "the gossip is listed, and the chosen message is traced on the map" {
   expect number_at(tab, ".journey .seen", "cy").is_near(midstream(112.0), 1.0)
   expect number_at(tab, ".journey .heard", "cx").is_near(154.0, 2.0)
   expect number_at(tab, ".journey .heard", "cy").is_near(midstream(154.0) + 22.0, 1.0)
+  stretch = (tab.attribute(css(".chosen .stretch"), "d") else "")[1..].cut(' ').0
+  expect stretch.to_float() is some(start) and start.is_near(112.0, 2.0)
+
+  // It went from Denne, on the left bank at 48 m, to the drummer on the right bank at 24 m.
+  hops =
+    "M262.0 {(midstream(262.0) - 78.0).to_fixed(1)}L156.0 {(midstream(156.0) + 78.0).to_fixed(1)}L"
+  expect (tab.attribute(css(".hops"), "d") else "").starts_with(hops)
   expect tab.count(css(".halo")) == 2
   expect tab.bounding_box(css(".map svg:has(.route)")).x
     .is_near(tab.bounding_box(css(".map")).x, 3.0)

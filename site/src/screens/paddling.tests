@@ -86,3 +86,9 @@ test "one finger can steer while another hurries, and an interrupted touch lets 
   tab.cancel_touch()
   expect tab.attribute("Hurry", "aria-pressed") == "false"
 }
+
+test "the phrases stay in view as a reminder" {
+  tab = afloat()
+  expect tab.texts(css(".reminder li")) == ["rock", "left", "right", "clear"]
+  expect tab.name_of(css(".reminder li:nth-child(2) .beats")) == "low low"
+}
