@@ -1,5 +1,5 @@
 .gossip { display: grid; grid-template-columns: minmax(0, 2fr) minmax(0, 3fr); gap: .7rem 1.4rem; }
-.messages { width: auto; margin: 0; border-radius: var(--radius); max-height: max(13.5rem, 100dvh - 37rem); }
+.messages { width: auto; margin: 0; padding: 0; border-radius: var(--radius); max-height: max(13.5rem, 100dvh - 37rem); }
 .verdict { color: var(--verdict); font-weight: 600; }
 
 .story { padding: .8rem 1rem; border-radius: var(--radius); background: #f1e6cd; }
