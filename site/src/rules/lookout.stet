@@ -51,8 +51,23 @@ pub fn Sighting.most_urgent(self) -> Hazard? {
     .min_by(hazard => (hazard.along, -fierceness(hazard.danger)))
 }
 
+spec fn is_open(lane: Lane, hazards: [Hazard]) -> Bool {
+  every hazard in hazards { hazard.danger != :rock(lane) }
+}
+
+spec fn is_handier(one: Int, other: Int, from: Lane) -> Bool {
+  (one - from).abs() < (other - from).abs() or (one < from and from - one == other - from)
+}
+
 // The nearest lane with no rock in sight. A tie goes to the left.
 pub fn Sighting.way_through(self) -> Lane? {
+  claim if result is some(way) { is_open(way, @hazards) }
+  claim every lane: Lane {
+    if is_open(lane, @hazards) {
+      result is some(way) and not is_handier(lane, way, @position.lane)
+    }
+  }
+
   lanes
     .filter(lane => not @hazards.any(hazard => hazard.danger == :rock(lane)))
     .min_by(lane => (lane - @position.lane).abs())
@@ -83,11 +98,20 @@ pub fn Sighting.report(self) -> List<Phrase> {
     }
   }
 
+  // It's nothing but strokes, all to one side, and no open lane is nearer than where they lead.
+  claim if result.first() == :rock {
+    every i in 1..result.size { result[i] is :left | :right and result[i] == result[1] }
+  }
+
+  claim every lane: Lane {
+    if result.first() == :rock and is_open(lane, @hazards) {
+      not is_handier(lane, lane_after(@position.lane, result), @position.lane)
+    }
+  }
+
   // She leaves out the advice only if every lane has a rock in it.
   claim if result == [:rock] {
-    every lane in lanes {
-      any hazard in @hazards { hazard.danger == :rock(lane) }
-    }
+    every lane: Lane { not is_open(lane, @hazards) }
   }
 
   hazard = @most_urgent() else return [:clear]
