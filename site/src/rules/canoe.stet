@@ -28,6 +28,9 @@ pub type Canoe {
 pub fn Canoe.new() -> Canoe { Canoe {} }
 
 pub fn Canoe.position(self) -> Position {
+  // Partway through a stroke, it counts as being in the nearer lane.
+  claim result.along == @along and (result.lane * lane_width - @across).abs() <= lane_width / 2
+
   Position { along: @along, lane: (@across + lane_width / 2) / lane_width }
 }
 
@@ -37,6 +40,11 @@ pub fn Canoe.is_dazed(self) -> Bool { @dazed_ticks > 0 }
 
 // Sends the canoe one lane over. Returns false if the bank is there, or if it's dazed.
 pub fn Canoe.veer(edit self, side: Side) -> Bool {
+  // A stroke counts lanes the same way that a lookout's advice does.
+  spec wanted = old @bound_for + (if side == :left { -1 } else { 1 })
+  claim result == (0 <= wanted <= 4 and old @dazed_ticks <= 0)
+  claim @bound_for == if result { wanted } else { old @bound_for }
+
   if @is_dazed() { return false }
   @bound_for = Lane.of(@bound_for + side.sign) else return false
   true

@@ -20,7 +20,6 @@ pub data Mishap { hazard: Hazard, across: Int }
 
 pub type Trip {
   pub readonly river: River,
-  // These are the river's hazards, without any hippo that has waded off.
   pub readonly hazards: List<Hazard>,
   pub readonly canoe: Canoe = Canoe(),
   pub readonly gossip: Gossip = Gossip(),
@@ -29,8 +28,15 @@ pub type Trip {
   pub readonly mishaps: List<Mishap> = [],
   ticks_held_for_hippo: Int = 0,
 }
+  // The hazards are the river's own, without any hippo that has waded off.
+  claim every hazard in @hazards { @river.hazards.has(hazard) }
+  claim every hazard in @river.hazards { hazard.danger == :hippo or @hazards.has(hazard) }
 
-pub fn Trip.new(take river: River) -> Trip { Trip { hazards: river.hazards, river } }
+pub fn Trip.new(take river: River) -> Trip {
+  claim result.river == old river and result.hazards == old river.hazards
+
+  Trip { hazards: river.hazards, river }
+}
 
 pub fn Trip.has_landed(self) -> Bool { @canoe.along >= @river.length }
 
@@ -45,7 +51,15 @@ pub fn waypoint_at(ticks: Int) -> Int { (ticks - 1) / ticks_between_waypoints }
 pub fn Trip.stroke(edit self, side: Side) -> Bool { @canoe.veer(side) }
 
 // What a lookout would see if she looked now.
-pub fn Trip.sighting(self) -> Sighting { look(@canoe.position(), @hazards, @river.sight) }
+pub fn Trip.sighting(self) -> Sighting {
+  claim result.position == @canoe.position()
+  claim every hazard: Hazard {
+    result.hazards.has(hazard)
+      == (@hazards.has(hazard) and 0 < hazard.along - @canoe.along <= @river.sight)
+  }
+
+  look(@canoe.position(), @hazards, @river.sight)
+}
 
 pub fn Trip.tick(edit self, pace: Pace) -> List<Event> {
   // A message begins with the canoe's true position at that moment, and keeps it to the end.
@@ -57,6 +71,16 @@ pub fn Trip.tick(edit self, pace: Pace) -> List<Event> {
         and message.seen.position == @canoe.position()
         and message.seen_at_tick == @ticks
     }
+  }
+
+  // A hazard goes only when the paddler is told that a hippo has left, and none comes back.
+  claim @river == old @river
+  claim if result.has(:hippo_left) {
+    any hippo in old @hazards {
+      hippo.danger == :hippo and @hazards == (old @hazards).filter(hazard => hazard != hippo)
+    }
+  } else {
+    @hazards == old @hazards
   }
 
   if @has_landed() { return [] }
