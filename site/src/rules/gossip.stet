@@ -4,6 +4,7 @@ import ./hazards { meter }
 import ./lookout { Sighting }
 import ./message { Delivery, Message }
 import ./phrases { Beat, decode, encode }
+import ./relay { Drumbeat }
 import ./river { River }
 
 pub const beat_ms = 200
@@ -12,8 +13,6 @@ const beat_ticks = beat_ms / tick_ms
 
 // Nobody starts a message this close to the landing, where it would be cut short.
 const hailing_distance = 10 * meter
-
-pub data Drumbeat { drum: Size, beat: Beat }
 
 pub type Gossip {
   pub readonly in_the_air: Message? = none,
@@ -25,6 +24,12 @@ pub type Gossip {
 
 pub fn Gossip.new() -> Gossip { Gossip {} }
 
+// Every beat of every message so far, in order.
+pub spec fn Gossip.played(self) -> [Drumbeat] {
+  finished = @delivered.flat_map(news => news.message.relay.played())
+  if @in_the_air is some(message) { finished + message.relay.played() } else { finished }
+}
+
 // How many beats' time follows these beats. A drummer rests for one at the end of each phrase.
 pub fn beats_until_next(played: [Beat]) -> Int {
   if encode(decode(played)).size == played.size { 2 } else { 1 }
@@ -32,6 +37,8 @@ pub fn beats_until_next(played: [Beat]) -> Int {
 
 // If the drums are free, the lookout for this water starts a message. She doesn't repeat "clear".
 pub fn Gossip.spot(edit self, river: River, now: Sighting, tick: Int) {
+  claim @played() == old @played()
+
   if @in_the_air is not none or tick < @quiet_until_tick { return }
   if now.most_urgent() is none and @was_last_clear() { return }
   if now.position.along > river.length - hailing_distance { return }
@@ -45,6 +52,8 @@ fn Gossip.was_last_clear(self) -> Bool {
 
 // Plays a beat of the message that's in the air, if one is due.
 pub fn Gossip.play(edit self, river: River, now: Sighting, tick: Int) -> Drumbeat? {
+  claim @played() == if result is some(beat) { old @played() + [beat] } else { old @played() }
+
   // What's delivered is the message that was in the air, with the sighting that it began with.
   claim @delivered == old @delivered
     or (old @in_the_air is some(before)

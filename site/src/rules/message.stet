@@ -1,7 +1,7 @@
 // One lookout's report, from the sighting that began it to its arrival at the canoe.
 import ./lookout { Sighting }
 import ./phrases { Beat, Phrase, decode, drumming, encode, reading, reads_back }
-import ./relay { Relay }
+import ./relay { Drumbeat, Relay }
 
 pub type Message {
   pub readonly seen: Sighting,
@@ -20,6 +20,9 @@ pub fn Message.new(seen: Sighting, tick: Int, lookout: Size) -> Message {
 // Plays the next beat. Once a drummer has finished, that's the first beat of the next one upstream.
 pub fn Message.strike(edit self) -> Beat? {
   claim @seen == old @seen and @seen_at_tick == old @seen_at_tick
+  claim if result is some(beat) {
+    @relay.played() == old @relay.played() + [Drumbeat { drum: @drum(), beat }]
+  }
 
   if @relay.is_told() and @drum() > 0 { @relay.pass_to(@drum() - 1) }
   @relay.strike()

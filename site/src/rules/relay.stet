@@ -1,8 +1,13 @@
 // A message on its way from drum to drum. Each drummer repeats only what the one before her played.
 import ./phrases { Beat }
 
-// What one drum has played of a message. Drums are numbered from the jetty downstream.
+// Drums are numbered from the jetty downstream.
+pub data Drumbeat { drum: Size, beat: Beat }
+
+// What one drum has played of a message.
 pub data Telling { drum: Size, beats: List<Beat> = [] }
+
+spec fn Telling.played(self) -> [Drumbeat] { @beats.map(beat => Drumbeat { drum: @drum, beat }) }
 
 pub type Relay {
   pub readonly sent: List<Beat>,
@@ -19,6 +24,11 @@ pub fn Relay.new(take beats: List<Beat>, drum: Size) -> Relay {
   Relay { sent: beats, earlier: [], current: Telling { drum } }
 }
 
+// Every beat of the message so far, from drum to drum.
+pub spec fn Relay.played(self) -> [Drumbeat] {
+  @earlier.flat_map(telling => telling.played()) + @current.played()
+}
+
 // Whether the current drummer has played the whole message.
 pub fn Relay.is_told(self) -> Bool { @current.beats.size == @sent.size }
 
@@ -31,7 +41,7 @@ pub fn Relay.strike(edit self) -> Beat? {
     identical(self, old self)
   }
 
-  claim @sent == old @sent
+  claim @sent == old @sent and @earlier == old @earlier and @current.drum == old @current.drum
 
   next = @current.beats.size
   beat = try if @earlier.last() is some(heard) { heard.beats.get(next) } else { @sent.get(next) }

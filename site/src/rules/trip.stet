@@ -1,8 +1,9 @@
 // One trip down one river, a tick at a time.
 import ./canoe { Canoe, Pace, tick_ms }
-import ./gossip { Drumbeat, Gossip }
+import ./gossip { Gossip }
 import ./hazards { Danger, Hazard }
 import ./lookout { Sighting, look }
+import ./relay { Drumbeat }
 import ./river { River, Side }
 
 pub const pots_aboard = 5
@@ -14,6 +15,10 @@ const ticks_between_waypoints = 5
 
 // What there was to hear or feel in a tick.
 pub type Event = drumbeat(Drumbeat) | mishap(Danger) | swept(Side) | crocodile_missed | hippo_left
+
+spec fn drumbeats(events: [Event]) -> [Drumbeat] {
+  events.flat_map(event => if event is :drumbeat(beat) { [beat] } else { [] })
+}
 
 pub data Waypoint { along: Int, across: Int }
 pub data Mishap { hazard: Hazard, across: Int }
@@ -34,6 +39,7 @@ pub type Trip {
 
 pub fn Trip.new(take river: River) -> Trip {
   claim result.river == old river and result.hazards == old river.hazards
+  claim result.gossip.played() == []
 
   Trip { hazards: river.hazards, river }
 }
@@ -48,7 +54,11 @@ pub fn Trip.seconds(self) -> Int { @ticks * tick_ms / 1000 }
 // The index of the latest waypoint in the route, as it stood after that many ticks.
 pub fn waypoint_at(ticks: Int) -> Int { (ticks - 1) / ticks_between_waypoints }
 
-pub fn Trip.stroke(edit self, side: Side) -> Bool { @canoe.veer(side) }
+pub fn Trip.stroke(edit self, side: Side) -> Bool {
+  claim identical(self, Trip { ..old self, canoe: @canoe })
+
+  @canoe.veer(side)
+}
 
 // What a lookout would see if she looked now.
 pub fn Trip.sighting(self) -> Sighting {
@@ -62,6 +72,9 @@ pub fn Trip.sighting(self) -> Sighting {
 }
 
 pub fn Trip.tick(edit self, pace: Pace) -> List<Event> {
+  // The beats that go out to be sounded are just those that the relays gain, on the same drums.
+  claim @gossip.played() == old @gossip.played() + drumbeats(result)
+
   // A message begins with the canoe's true position at that moment, and keeps it to the end.
   claim if @gossip.in_the_air is some(message) {
     if old @gossip.in_the_air is some(before) {
