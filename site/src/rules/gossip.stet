@@ -30,6 +30,8 @@ pub spec fn Gossip.played(self) -> [Drumbeat] {
   if @in_the_air is some(message) { finished + message.relay.played() } else { finished }
 }
 
+pub spec fn Gossip.is_due(self, tick: Int) -> Bool { tick >= @quiet_until_tick }
+
 // How many beats' time follows these beats. A drummer rests for one at the end of each phrase.
 pub fn beats_until_next(played: [Beat]) -> Int {
   if encode(decode(played)).size == played.size { 2 } else { 1 }

@@ -10,6 +10,10 @@ pub type Message {
 }
   // What's relayed is the report on what the lookout saw, wherever the canoe has gone since.
   claim @relay.sent == drumming(@seen.report())
+  // It goes upstream, and skips no drum.
+  claim every i, telling in @relay.earlier {
+    telling.drum == @relay.current.drum + @relay.earlier.size - i
+  }
 
 pub fn Message.new(seen: Sighting, tick: Int, lookout: Size) -> Message {
   claim result.seen == seen and result.seen_at_tick == tick
@@ -22,10 +26,16 @@ pub fn Message.strike(edit self) -> Beat? {
   claim @seen == old @seen and @seen_at_tick == old @seen_at_tick
   claim if result is some(beat) {
     @relay.played() == old @relay.played() + [Drumbeat { drum: @drum(), beat }]
+      and @beats_left() == old @beats_left() - 1
   }
 
   if @relay.is_told() and @drum() > 0 { @relay.pass_to(@drum() - 1) }
   @relay.strike()
+}
+
+// The most beats that can be left to play, which is if it goes all the way back to the jetty.
+pub spec fn Message.beats_left(self) -> Int {
+  (@drum() + 1) * @relay.sent.size - @relay.current.beats.size
 }
 
 pub fn Message.drum(self) -> Size { @relay.current.drum }

@@ -3,6 +3,7 @@ import ./canoe { Canoe, Pace, tick_ms }
 import ./gossip { Gossip }
 import ./hazards { Danger, Hazard }
 import ./lookout { Sighting, look }
+import ./message { Delivery, Message }
 import ./relay { Drumbeat }
 import ./river { River, Side }
 
@@ -36,6 +37,8 @@ pub type Trip {
   // The hazards are the river's own, without any hippo that has waded off.
   claim every hazard in @hazards { @river.hazards.has(hazard) }
   claim every hazard in @river.hazards { hazard.danger == :hippo or @hazards.has(hazard) }
+  // A message that's in the air never has more than 0.4 seconds to wait for its next beat.
+  claim if @gossip.in_the_air is not none { @gossip.is_due(@ticks + 400 / tick_ms) }
 
 pub fn Trip.new(take river: River) -> Trip {
   claim result.river == old river and result.hazards == old river.hazards
@@ -71,6 +74,17 @@ pub fn Trip.sighting(self) -> Sighting {
   look(@canoe.position(), @hazards, @river.sight)
 }
 
+// Whether `news` is that message arriving now, from a drum whose neighbor upstream is no nearer.
+spec fn Trip.is_arrival_of(self, message: Message, news: Delivery) -> Bool {
+  drum = news.message.drum()
+  news.message.seen == message.seen
+    and news.message.seen_at_tick == message.seen_at_tick
+    and news.heard_at_tick == @ticks
+    and news.truth == @sighting()
+    and (drum == 0
+      or @river.drums[drum].along - @canoe.along <= @canoe.along - @river.drums[drum - 1].along)
+}
+
 pub fn Trip.tick(edit self, pace: Pace) -> List<Event> {
   // The beats that go out to be sounded are just those that the relays gain, on the same drums.
   claim @gossip.played() == old @gossip.played() + drumbeats(result)
@@ -84,6 +98,28 @@ pub fn Trip.tick(edit self, pace: Pace) -> List<Event> {
         and message.seen.position == @canoe.position()
         and message.seen_at_tick == @ticks
     }
+  }
+
+  // Until the landing, time passes, and each beat that falls due is played.
+  claim if not old @has_landed() { @ticks == old @ticks + 1 }
+  claim if not old @has_landed() and old @gossip.in_the_air is some(before) {
+    if (old @gossip).is_due(@ticks) {
+      drumbeats(result).size == 1
+        and if @gossip.in_the_air is some(message) {
+          0 <= message.beats_left() < before.beats_left()
+        }
+    } else {
+      identical(@gossip, old @gossip)
+    }
+  }
+
+  // A message leaves the air only by being delivered, and nothing else is delivered.
+  claim if old @gossip.in_the_air is some(before) and @gossip.in_the_air is none {
+    @gossip.delivered.last() is some(news)
+      and @gossip.delivered == old @gossip.delivered + [news]
+      and @is_arrival_of(before, news)
+  } else {
+    @gossip.delivered == old @gossip.delivered
   }
 
   // A hazard goes only when the paddler is told that a hippo has left, and none comes back.
