@@ -101,5 +101,15 @@ fn River.add_drums(edit self, drums_per_lookout: Int, edit rng: Rng) {
 
 // The lookout who watches this water, which is the next one downstream.
 pub fn River.lookout_for(self, along: Int) -> Size? {
+  claim if result is some(lookout) {
+    @drums.get(lookout) is some(drum) and drum.village is not none and drum.along > along
+  }
+
+  claim every number, drum in @drums {
+    if drum.village is not none and drum.along > along {
+      result is some(lookout) and lookout <= number
+    }
+  }
+
   @drums.find_where(drum => drum.village is not none and drum.along > along)
 }

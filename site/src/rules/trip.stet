@@ -1,7 +1,7 @@
 // One trip down one river, a tick at a time.
 import ./canoe { Canoe, Pace, tick_ms }
 import ./gossip { Gossip }
-import ./hazards { Danger, Hazard }
+import ./hazards { Danger, Hazard, lane_width, meter }
 import ./lookout { Sighting, look }
 import ./message { Delivery, Message }
 import ./relay { Drumbeat }
@@ -39,6 +39,8 @@ pub type Trip {
   claim every hazard in @river.hazards { hazard.danger == :hippo or @hazards.has(hazard) }
   // A message that's in the air never has more than 0.4 seconds to wait for its next beat.
   claim if @gossip.in_the_air is not none { @gossip.is_due(@ticks + 400 / tick_ms) }
+  // Between messages, the drums rest for no longer than the river allows.
+  claim @gossip.is_due(@ticks + max(400, @river.rest_ms) / tick_ms)
 
 pub fn Trip.new(take river: River) -> Trip {
   claim result.river == old river and result.hazards == old river.hazards
@@ -85,6 +87,14 @@ spec fn Trip.is_arrival_of(self, message: Message, news: Delivery) -> Bool {
       or @river.drums[drum].along - @canoe.along <= @canoe.along - @river.drums[drum - 1].along)
 }
 
+// The canoe is holding a line toward a hazard, in watched water, and isn't about to land.
+spec fn Trip.needs_warning(self) -> Bool {
+  @canoe.across == @canoe.bound_for * lane_width
+    and @sighting().most_urgent() is not none
+    and @river.lookout_for(@canoe.along) is not none
+    and @river.length - @canoe.along >= 10 * meter
+}
+
 pub fn Trip.tick(edit self, pace: Pace) -> List<Event> {
   // The beats that go out to be sounded are just those that the relays gain, on the same drums.
   claim @gossip.played() == old @gossip.played() + drumbeats(result)
@@ -97,6 +107,15 @@ pub fn Trip.tick(edit self, pace: Pace) -> List<Event> {
       message.seen == @sighting()
         and message.seen.position == @canoe.position()
         and message.seen_at_tick == @ticks
+    }
+  }
+
+  // If the drums are free, a canoe that needs a warning gets one, from the next lookout downstream.
+  claim if not old @has_landed() and old @gossip.in_the_air is none {
+    if @gossip.in_the_air is some(message) {
+      message.drum() == @river.lookout_for(@canoe.along)
+    } else {
+      not ((old @gossip).is_due(@ticks) and @needs_warning())
     }
   }
 
