@@ -3,7 +3,7 @@ import ../rules/canoe { Canoe }
 import ../rules/phrases { Beat }
 import ../rules/river { Drum }
 import ../rules/trip { Event, Trip }
-import ../scene/camera { in_meters, scatter }
+import ../scene/camera { in_meters }
 import ./synth { Sound }
 
 // `pan` goes from -1 on the left to 1 on the right, and `remoteness` from 0 for a sound in the
@@ -16,7 +16,17 @@ pub data Cue {
   tuning: F64 = 1.0,
 }
 
+spec fn Cue.beat(self) -> Beat? {
+  match @sound {
+    :low_drum => :low
+    :high_drum => :high
+    else => none
+  }
+}
+
 pub fn drum_at_hand(beat: Beat) -> Cue {
+  claim result.beat() == beat and result.tuning == 1.0
+
   Cue { sound: if beat == :high { :high_drum } else { :low_drum }, loudness: 0.7 }
 }
 
@@ -28,11 +38,21 @@ fn drum_on_bank(beat: Beat, drum: Drum, canoe: Canoe) -> Cue {
     pan: F64(drum.bank.sign) * 0.75 / (1.0 + meters / 40.0),
     remoteness: min(1.0, meters / 90.0),
     // Each drum has a voice of its own, but never so far off that high could be taken for low.
-    tuning: 0.96 + 0.08 * scatter(drum.along),
+    tuning: 0.96 + F64(drum.along.floor_mod(79)) / 1000.0,
   }
 }
 
 pub fn cue_for(event: Event, trip: Trip) -> Cue {
+  // A beat gets the sound of its own tone, and nothing else sounds like a drum.
+  claim if event is :drumbeat(played) {
+    result.beat() == played.beat
+  } else {
+    result.beat() is none
+  }
+
+  // High and low are an octave apart, so drums within a semitone of true can't be confused.
+  claim if event is :drumbeat(_) { 0.95 <= result.tuning <= 1.05 }
+
   match event {
     :drumbeat(played) => drum_on_bank(played.beat, trip.river.drums[played.drum], trip.canoe)
     :mishap(_) => Cue { sound: :crash, loudness: 0.8 }
