@@ -1,0 +1,45 @@
+#!/usr/bin/env node
+// Listens to the built page for the first seconds of a trip. Page tests can see what's sent to the
+// speaker, and this checks the samples that come out of it.
+import assert from "node:assert/strict";
+import { test } from "node:test";
+import { beatsIn, level } from "./listen/ear.mjs";
+import { record } from "./listen/studio.mjs";
+
+// Three drums say "clear", and then two say "rock, right".
+const drumming = "LHL".repeat(3) + "HLHHH".repeat(2);
+const dueMs = [
+  ...[440, 1240, 2040].flatMap(start => [0, 200, 400].map(ms => start + ms)),
+  ...[3940, 5340].flatMap(start => [0, 200, 400, 800, 1000].map(ms => start + ms)),
+];
+
+test("with steady frames", async it => {
+  const sound = await record({ frameLengths: [16], paddlingMs: 7000 });
+  const beats = beatsIn(sound);
+
+  await it.test("each beat is heard in its own tone, and on time", () => {
+    assert.equal(beats.map(beat => beat.tone).join(""), drumming);
+    assert.deepEqual(beats.filter((beat, n) => Math.abs(beat.atMs - dueMs[n]) > 20), []);
+  });
+
+  await it.test("a message crosses from bank to bank, louder each time", () => {
+    const [far, middle, near] = [beats[0], beats[3], beats[6]];
+    assert.deepEqual([far.side, middle.side, near.side], ["left", "right", "left"]);
+    assert.ok(2 * far.strength < middle.strength && middle.strength < near.strength);
+  });
+
+  await it.test("the river is heard until a pause, and nothing is clipped", () => {
+    for (const ear of [sound.left, sound.right]) {
+      assert.ok(level(ear, 200, 400) > 0.005);
+      assert.ok(level(ear, 9000, 10_000) < 0.0005);
+      assert.ok(ear.every(sample => Math.abs(sample) <= 1));
+    }
+  });
+});
+
+test("with frames that stutter and stall, the same beats are heard, and apart", async () => {
+  const frameLengths = [400, 400, 16, 16, 400, 30, 250, 5];
+  const beats = beatsIn(await record({ frameLengths, paddlingMs: 10_000 }));
+  assert.equal(beats.map(beat => beat.tone).join(""), drumming);
+  assert.deepEqual(beats.filter((beat, n) => n > 0 && beat.atMs - beats[n - 1].atMs < 180), []);
+});
