@@ -64,10 +64,10 @@ test "a message is about where the canoe was, even after it has moved" {
   expect gossip.delivered[0].verdict() == :stale
 }
 
-test "a warning that arrives after its hazard is late" {
+test "a warning that arrives at its hazard or after it is late" {
   var gossip = Gossip()
   _ = listen(edit gossip, 35, 2, 0, 21)
-  _ = listen(edit gossip, 41, 2, 21, 200)
+  _ = listen(edit gossip, each(40, 41), 2, 21, 200)
   expect gossip.delivered[0].verdict() == :late
 }
 

@@ -31,6 +31,11 @@ claim every one: Phrase {
   }
 }
 
+// Nor do two share a meaning.
+claim every one: Phrase {
+  every other: Phrase { one == other or one.meaning != other.meaning }
+}
+
 // These two say what the language is. `encode` and `decode` are proved to agree with them.
 pub spec fn drumming(phrases: [Phrase]) -> [Beat] { phrases.flat_map(phrase => beats_of(phrase)) }
 

@@ -87,10 +87,9 @@ spec fn Trip.is_arrival_of(self, message: Message, news: Delivery) -> Bool {
       or @river.drums[drum].along - @canoe.along <= @canoe.along - @river.drums[drum - 1].along)
 }
 
-// The canoe is holding a line toward a hazard, in watched water, and isn't about to land.
-spec fn Trip.needs_warning(self) -> Bool {
+// The canoe is holding a line in watched water, and isn't about to land.
+spec fn Trip.can_be_reported(self) -> Bool {
   @canoe.across == @canoe.bound_for * lane_width
-    and @sighting().most_urgent() is not none
     and @river.lookout_for(@canoe.along) is not none
     and @river.length - @canoe.along >= 10 * meter
 }
@@ -110,12 +109,13 @@ pub fn Trip.tick(edit self, pace: Pace) -> List<Event> {
     }
   }
 
-  // If the drums are free, a canoe that needs a warning gets one, from the next lookout downstream.
+  // The next lookout downstream speaks only when she may, and always does then if there's danger.
   claim if not old @has_landed() and old @gossip.in_the_air is none {
+    may_speak = (old @gossip).is_due(@ticks) and @can_be_reported()
     if @gossip.in_the_air is some(message) {
-      message.drum() == @river.lookout_for(@canoe.along)
+      may_speak and message.drum() == @river.lookout_for(@canoe.along)
     } else {
-      not ((old @gossip).is_due(@ticks) and @needs_warning())
+      not may_speak or @sighting().most_urgent() is none
     }
   }
 

@@ -57,6 +57,15 @@ test "a hippo wades off for a canoe that waits within sight of her" {
   expect paddle_for(edit trip, 20, :drift) == []
 }
 
+test "paddling on starts a hippo's wait over" {
+  var trip = trip_past([:hippo])
+  _ = paddle_for(edit trip, 3, :drift)
+  for _ in 0..3 {
+    expect paddle_for(edit trip, 2, :wait) == []
+    expect paddle_for(edit trip, 1, :drift) == []
+  }
+}
+
 test "a hippo can't be outrun" {
   var trip = trip_past([:hippo])
   expect paddle_for(edit trip, 20, :hurry) == [:mishap(:hippo)]
