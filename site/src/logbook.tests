@@ -21,6 +21,15 @@ test "a worse trip leaves the best one standing" {
   expect tab.texts(css("nav small"))[0] == "Best: 4 pots in 2:10"
 }
 
+test "a better trip replaces the best one, and leaves the other legs' alone" {
+  set_time_limit(180s)
+  scores = `{"dawn":{"pots":1,"seconds":66},"noon":{"pots":3,"seconds":80}}`
+  open_tab("/").store(:local, "best-scores", scores)
+  tab = landed()
+  tab.click("All legs")
+  expect tab.texts(css("nav small"))[..2] == ["Best: 1 pot in 1:05", "Best: 3 pots in 1:20"]
+}
+
 test "scores that can't be read count as none" {
   tab = open_tab("/")
   tab.store(:local, "best-scores", "soggy")

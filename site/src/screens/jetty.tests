@@ -52,3 +52,17 @@ test "turning back leaves nothing of the trip behind" {
   expect meters_left(tab) == 240 and tab.count(css(".scene .pot")) == 5
   expect tab.count(css(".notice span")) == 0 and tab.count(css("dialog")) == 0
 }
+
+test "turning back keeps the same rocks, and choosing a leg gives new ones" {
+  tab = afloat()
+  tab.click("Pause")
+  tab.click("Back to the jetty")
+  var rivers: List<Text> = [tab.address()]
+  expect rivers == ["/?leg=dawn&river=0"]
+  for _ in 0..2 {
+    tab.click("All legs")
+    tab.click("The Shallows")
+    expect not rivers.has(tab.address())
+    rivers.push(tab.address())
+  }
+}

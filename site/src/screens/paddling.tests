@@ -45,6 +45,36 @@ test "a stroke into the bank goes nowhere" {
   expect tab.is_visible("There are only reeds that way.")
 }
 
+test "each way of going left is one stroke to the left" {
+  tab = afloat()
+  match each(0..3) {
+    0 => tab.press("a")
+    1 => tab.click("Left")
+    else => tab.press_in("Left", "enter")
+  }
+
+  tab.press("left")
+  expect not tab.is_visible("There are only reeds that way.")
+  tab.press("left")
+  expect tab.is_visible("There are only reeds that way.")
+}
+
+test "a letter or the pointer holds a pace until it's let go" {
+  tab = afloat()
+  pressed = css(".control[aria-pressed=true]")
+  for (key, button) in [("w", "Hurry"), ("s", "Wait")] {
+    tab.key_down(key)
+    expect tab.texts(pressed) == [button]
+    tab.key_up(key)
+    expect tab.texts(pressed) == []
+    tab.hover(button)
+    tab.pointer_down()
+    expect tab.texts(pressed) == [button]
+    tab.pointer_up()
+    expect tab.texts(pressed) == []
+  }
+}
+
 test "hurrying and waiting last while they're held, and the later one wins" {
   tab = afloat()
   tab.key_down("up")
