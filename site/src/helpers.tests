@@ -30,6 +30,11 @@ pub fn drumming_heard() -> Text {
   drum_cues().map(cue => if cue.sound == :high_drum { "H" } else { "L" }).join("")
 }
 
+// Turns "high low" into "HL".
+pub fn in_letters(beats: Str) -> Text {
+  beats.replace("high", "H").replace("low", "L").replace(" ", "")
+}
+
 // This paddler takes the first warning before it has fully arrived, and then does nothing more. She
 // hits the other four reefs, in lanes 3, 4, 3 and 2, and ends in lane 1.
 pub fn landed() -> BrowserTab {

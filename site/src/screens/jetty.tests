@@ -1,5 +1,5 @@
 import test_tabs { css, open_tab, wait }
-import ../helpers { SilentSpeaker, afloat, drumming_heard, meters_left }
+import ../helpers { SilentSpeaker, afloat, drumming_heard, in_letters, meters_left }
 import ../sound/speaker { Speaker }
 
 with test_tabs, Speaker = SilentSpeaker {}
@@ -20,6 +20,38 @@ test "a phrase sounds as it's written" {
   wait(2s)
   expect drumming_heard() == "LHHH"
   expect tab.name_of(css(".phrase:last-child .beats")) == "low high high high"
+}
+
+// These are the beats that README.md gives.
+const phrase_book: List<(Text, Text, Text)> = [
+  ("rock", "high low high", "Rocks lie in your path."),
+  ("left", "low low", "Take one stroke to the left."),
+  ("right", "high high", "Take one stroke to the right."),
+  ("clear", "low high low", "Nothing is in your way."),
+  ("crocodile", "high low low high", "A crocodile lurks ahead."),
+  ("hurry", "low high high high", "Paddle hard until you're past."),
+  ("hippo", "low high high low", "A hippo stands in the river."),
+  ("wait", "high low low low", "Hold back until she wades off."),
+]
+
+test "every phrase is taught with its own beats and meaning" {
+  tab = open_tab("/?leg=night&river=1")
+  for n, (name, beats, meaning) in phrase_book {
+    card = ".phrase:nth-child({n + 1})"
+    expect tab.texts(css("{card} b")) == [name] and tab.texts(css("{card} small")) == [meaning]
+    expect tab.name_of(css("{card} .beats")) == beats
+    before = drumming_heard().size
+    tab.click(css(card))
+    wait(2s)
+    expect drumming_heard()[before..] == in_letters(beats)
+  }
+}
+
+test "a high beat is drawn above a low one" {
+  tab = open_tab("/?leg=dawn&river=1")
+  rock = tab.bounding_boxes(css(".phrase:first-child .beats i"))
+  expect rock.size == 3 and rock[0].x < rock[1].x < rock[2].x
+  expect rock[0].y < rock[1].y and rock[2].y == rock[0].y
 }
 
 test "the teacher stops when the canoe pushes off" {

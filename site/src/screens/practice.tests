@@ -1,5 +1,5 @@
 import test_tabs { css, open_tab, wait }
-import ../helpers { SilentSpeaker, drumming_heard }
+import ../helpers { SilentSpeaker, drumming_heard, in_letters }
 import ../sound/speaker { Speaker }
 
 with test_tabs, Speaker = SilentSpeaker {}
@@ -22,6 +22,14 @@ test "what's tapped out is understood, and a silence starts a new message" {
   expect tab.texts(css(".heard p")) == ["You said “rock, left”."]
   expect drumming_heard() == "HLHLL"
   wait(3s)
+  for key in ["j", "j"] { tab.press(key) }
+  expect tab.texts(css(".heard p")) == ["You said “right”."]
+}
+
+test "a lookout's longest message can be tapped out, and the next beat starts another" {
+  tab = open_tab("/?leg=dawn&river=0")
+  for key in ["j", "f", "j", "f", "f", "f", "f"] { tab.press(key) }
+  expect tab.texts(css(".heard p")) == ["You said “rock, left, left”."]
   for key in ["j", "j"] { tab.press(key) }
   expect tab.texts(css(".heard p")) == ["You said “right”."]
 }
@@ -55,4 +63,16 @@ test "a question can be heard again, or read with captions on" {
   expect tab.count(css(".quiz .beats i")) == 0
   tab.click("Captions")
   expect tab.count(css(".quiz .beats i")) == first.size
+}
+
+test "a question's caption has the beats that were drummed" {
+  tab = open_tab("/?leg=night&river=0")
+  tab.click("Captions")
+  for _ in 0..4 {
+    before = drumming_heard().size
+    tab.click("Drum me a message")
+    wait(3s)
+    expect in_letters(tab.name_of(css(".quiz .beats"))) == drumming_heard()[before..]
+    tab.click(css(".answers button", text: "clear"))
+  }
 }
