@@ -1,4 +1,4 @@
-import test_tabs { BrowserTab, css, open_tab, wait }
+import test_tabs { BrowserTab, becomes_true, css, open_tab, wait }
 import ./helpers { SilentSpeaker, meters_left }
 
 with test_tabs, Speaker = SilentSpeaker {}
@@ -25,6 +25,16 @@ test "the screens fit a phone" {
   }
 }
 
+test "a hippo that nobody waited for looms out of the fog, and is bumped" {
+  set_time_limit(120s)
+  tab = open_tab("/?leg=dusk&river=3")
+  tab.set_frame_rate(4)
+  tab.click("Push off")
+  expect becomes_true(30s, () => tab.count(css(".scene .hippo")) == 1)
+  wait(2s)
+  expect tab.texts(css(".notice span")) == ["You barge into the hippo, and she barges back."]
+}
+
 test "following the captions gets all the honey past rocks, hippos, currents and a crocodile" {
   set_time_limit(180s)
   tab = open_tab("/?leg=dusk&river=3")
@@ -34,6 +44,7 @@ test "following the captions gets all the honey past rocks, hippos, currents and
   var words = List<Text>(), notices: List<Text> = [""]
   while meters_left(tab) > 28 {
     wait(500ms)
+    expect tab.count(css(".scene .hippo")) == 0
     shown = tab.texts(css(".words b"))
     if shown != words { obey(tab, shown) }
     words = shown

@@ -45,3 +45,15 @@ test "a caption gives the stale advice, even if the canoe has already moved" {
   wait(2s)
   expect tab.texts(css(".words b")) == ["rock", "right"]
 }
+
+test "a caption's beats come in the order they're drummed, and each word keeps its own" {
+  tab = afloat()
+  tab.click("Captions")
+  wait(5650ms)
+  expect tab.name_of(css(".in-the-air .beats")) == "high low"
+  wait(600ms)
+  expect tab.name_of(css(".in-the-air .beats")) == "high low high high"
+  wait(1s)
+  expect tab.attribute(css(".words > :first-child .beats"), "aria-label") == "high low high"
+  expect tab.attribute(css(".words > :last-child .beats"), "aria-label") == "high high"
+}

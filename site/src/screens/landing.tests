@@ -1,5 +1,5 @@
 import test_tabs { BrowserTab, css, wait }
-import ../helpers { SilentSpeaker, drumming_heard, landed }
+import ../helpers { SilentSpeaker, drumming_heard, in_letters, landed }
 import ../map/chart { midstream }
 import ../sound/speaker { Speaker }
 
@@ -72,4 +72,38 @@ test "the gossip is listed, and the chosen message is traced on the map" {
   expect tab.texts(css(".chosen .count")) == ["4"]
   tab.click(css(".message .count", text: "2"))
   expect tab.attribute("Message 2: rock, right", "aria-current") == "true"
+}
+
+table drumming_of(words: Str) -> Str {
+  "clear"       => "LHL"
+  "rock, left"  => "HLHLL"
+  "rock, right" => "HLHHH"
+  else          => "something that wasn't said on this trip"
+}
+
+test "the map and the table account for every beat that was heard on the way" {
+  set_time_limit(180s)
+  tab = landed()
+  said = tab.texts(css(".message .said"))
+  expect tab.texts(css("tbody .row-link")) == said
+  var on_the_map = ""
+  for n, words in said {
+    tab.click("Message {n + 1}: {words}")
+    expect in_letters(tab.name_of(css(".story .beats"))) == drumming_of(words)
+    on_the_map.add(drumming_of(words).repeat(tab.count(css(".halo"))))
+  }
+
+  expect on_the_map == drumming_heard()
+}
+
+test "a message is played back in the lookouts' rhythm, with a rest after each phrase" {
+  set_time_limit(120s)
+  tab = landed()
+  before = drumming_heard().size
+  tab.click("Hear it")
+  wait(100ms)
+  for so_far in ["H", "HL", "HLH", "HLH", "HLHH", "HLHHH"] {
+    expect drumming_heard()[before..] == so_far
+    wait(200ms)
+  }
 }
