@@ -21,6 +21,8 @@ pub type Gossip {
 }
   // Nobody is ever handed half a message.
   claim every news in @delivered { news.message.relay.is_told() }
+  // A message doesn't stay in the air once it has nowhere to go.
+  claim if @in_the_air is some(message) { message.beats_left() > 0 }
 
 pub fn Gossip.new() -> Gossip { Gossip {} }
 

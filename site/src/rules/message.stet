@@ -24,6 +24,7 @@ pub fn Message.new(seen: Sighting, tick: Int, lookout: Size) -> Message {
 // Plays the next beat. Once a drummer has finished, that's the first beat of the next one upstream.
 pub fn Message.strike(edit self) -> Beat? {
   claim @seen == old @seen and @seen_at_tick == old @seen_at_tick
+  claim (result is none) == (old @beats_left() == 0)
   claim if result is some(beat) {
     @relay.played() == old @relay.played() + [Drumbeat { drum: @drum(), beat }]
       and @beats_left() == old @beats_left() - 1
