@@ -42,6 +42,12 @@ pub fn beats_until_next(played: [Beat]) -> Int {
 // If the drums are free, the lookout for this water starts a message. She doesn't repeat "clear".
 pub fn Gossip.spot(edit self, river: River, now: Sighting, tick: Int) {
   claim @played() == old @played()
+  claim if old @in_the_air is none and @in_the_air is some(message) {
+    message.seen == now
+      and message.drum() == river.lookout_for(now.position.along)
+      and message.relay.current.beats.size == 0
+      and message.relay.sent.size > 1
+  }
 
   if @in_the_air is not none or tick < @quiet_until_tick { return }
   if now.most_urgent() is none and @was_last_clear() { return }

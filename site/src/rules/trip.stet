@@ -61,6 +61,8 @@ pub fn waypoint_at(ticks: Int) -> Int { (ticks - 1) / ticks_between_waypoints }
 
 pub fn Trip.stroke(edit self, side: Side) -> Bool {
   claim identical(self, Trip { ..old self, canoe: @canoe })
+  claim result == (0 <= old @canoe.bound_for + side.sign <= 4 and old @canoe.dazed_ticks <= 0)
+  claim @canoe.bound_for == old @canoe.bound_for + (if result { side.sign } else { 0 })
 
   @canoe.veer(side)
 }
