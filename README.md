@@ -9,6 +9,7 @@ experimental, and this one has been tried only in Chromium.
 
     stet run --watch    # serves it at http://127.0.0.1:8080, with Node 22.15 or later
     stet test           # some of the tests need Chromium
+    stet test --scripts # also listens to the built page
     stet prove
 
 ## How to play
@@ -33,29 +34,54 @@ browser remembers your best trip down each leg, by pots and then by time.
 
 ## The rules it keeps
 
-These are proved, in site/src/rules, for every call that returns.
+These are proved, for every call that returns. The files are in site/src/rules, apart from the last.
 
 - **Each phrase has one meaning, and none is the beginning of another.** No two phrases have the
-  same beats, and any message reads back as it was meant, even with no pauses (phrases.stet).
-- **A lookout reports the most urgent hazard for the position she saw.** That's the first one in
-  the canoe's path, as far ahead as she can see. A tie goes to a hippo, and then to a crocodile.
-  She says "clear" only if there's none (lookout.stet). A message starts from the canoe's true
-  position, and keeps that sighting wherever the canoe goes next (trip.stet, gossip.stet).
-- **Her advice is safe from where she saw you.** It never leads onto the bank, or to a rock that
-  she can see, and she leaves it out only if every lane has a rock (lookout.stet).
-- **Relayed messages keep their beats unchanged and in order,** through any number of drums
-  (relay.stet). A message is only delivered whole, and then reads as her report (message.stet,
-  gossip.stet).
+  same beats or meaning, and any message reads back as it was meant, even with no pauses
+  (phrases.stet).
+- **A lookout sees the canoe where it is,** in the lane that it's nearest to. She sees just the
+  hazards within the river's sight ahead of it, and no hippo that has waded off. Her message keeps
+  that sighting wherever the canoe goes next (canoe.stet, trip.stet).
+- **She reports the most urgent hazard for the position she saw.** That's the first one in the
+  canoe's path. A tie goes to a hippo, and then to a crocodile. She says "clear" only if there's
+  none (lookout.stet).
+- **Her advice leads straight to the nearest lane with no rock in her sight,** counting from where
+  she saw you. A tie goes to the left, and she leaves it out only if every lane has a rock
+  (lookout.stet).
+- **A canoe with a hazard in its path and in sight is warned,** by the next lookout downstream, if
+  there is one. She starts as soon as the drums are free and rested and the canoe is holding a line,
+  except in the last ten meters (trip.stet).
+- **Relayed messages keep their beats unchanged and in order,** through any number of drums, and
+  skip no drum (relay.stet, message.stet). The beats that a tick gives out to be sounded are exactly
+  those, on the same drums (trip.stet).
+- **No message is dropped or stalls before the canoe lands.** Its next beat always comes within 0.4
+  seconds of the trip's time, and it leaves the air only by being delivered. It's then whole, reads
+  as her report, and is at a drum whose neighbor upstream is no nearer the canoe (trip.stet,
+  gossip.stet, message.stet).
+- **A high beat is cued as the high drum, and a low one as the low,** tuned within 5% of true. No
+  other event of a trip is cued as a drum (site/src/sound/cues.stet).
 
-These are only tested.
+The proofs take the river as it's given, and stop at a tick's events and their cues. These are only
+tested.
 
-- That lookouts speak when they should, and that messages reach the canoe.
-- That the beats sent to the speaker, the captions and the map agree with the messages.
+- That the rivers have their drums in order, a lookout for all their water, and a way through.
+- That a message stops at the nearest drum, that the landing never cuts one short, and that "clear"
+  is said once.
+- That the page sends each cue to the speaker in time. The rhythm is exact at 25 frames a second or
+  more. Below that it's uneven, but beats stay in order and at least 0.2 seconds apart.
+- That the high drum is an octave above the low one, and that the drums can be heard.
+  test/listen.mjs renders a trip's first two messages through Chromium's Web Audio, and picks each
+  beat's tone and time out of the samples. Nobody has listened to the sound yet.
+- That the captions, the map and its table agree with what was drummed, and say which news was stale
+  or late.
 - That the legs are fair. On the rivers tried, a simulated paddler who heeds the drums within a
   second and a half breaks nothing, and one who ignores them breaks everything.
-- The canoe's movement, the animals, the controls, the lessons and the saved scores.
-- That the high drum is an octave above the low one. The sound has been measured, but nobody has
-  listened to it yet.
+- The canoe's movement, the animals (such as when a hippo leaves), the controls, the lessons and the
+  saved scores.
+
+It isn't proved that the page never panics. Indexes and sums that the compiler can't prove safe are
+checked as it runs. It also checks then that there are enough village names, and that each message
+it shows began at a village.
 
 ## The code
 
