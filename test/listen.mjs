@@ -39,7 +39,15 @@ test("with steady frames", async it => {
 
 test("with frames that stutter and stall, the same beats are heard, and apart", async () => {
   const frameLengths = [400, 400, 16, 16, 400, 30, 250, 5];
-  const beats = beatsIn(await record({ frameLengths, paddlingMs: 10_000 }));
+  assertAllHeardApart(await record({ frameLengths, paddlingMs: 10_000 }));
+});
+
+test("when a busy browser hands over a frame late, the beats are still heard apart", async () => {
+  assertAllHeardApart(await record({ frameLengths: [16], stalls: [0, 0, 230], paddlingMs: 7500 }));
+});
+
+function assertAllHeardApart(sound) {
+  const beats = beatsIn(sound);
   assert.equal(beats.map(beat => beat.tone).join(""), drumming);
   assert.deepEqual(beats.filter((beat, n) => n > 0 && beat.atMs - beats[n - 1].atMs < 180), []);
-});
+}

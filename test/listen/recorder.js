@@ -4,6 +4,7 @@
 {
   const query = new URLSearchParams(location.search);
   const frameLengths = query.get("frames").split(",").map(Number);
+  const stalls = query.get("stalls").split(",").map(Number);
   const paddlingMs = Number(query.get("paddling"));
   const pausedMs = 3000;
   const sampleRate = Number(query.get("rate"));
@@ -33,11 +34,13 @@
     return requests;
   };
 
-  const frame = async ms => {
-    nowMs += ms;
+  // A frame is stamped when it falls due. If the browser is busy, the page hears of it only later.
+  const frame = async (ms, stallMs = 0) => {
+    const stamp = nowMs + ms;
+    nowMs = stamp + stallMs;
     const callbacks = [...waiting.values()];
     waiting.clear();
-    for (const callback of callbacks) callback(nowMs);
+    for (const callback of callbacks) callback(stamp);
     await new Promise(resolve => setTimeout(resolve));
   };
 
@@ -52,7 +55,10 @@
   const record = async () => {
     await click("Push off");
     await frame(0);
-    for (let n = 0; nowMs < paddlingMs; n++) await frame(frameLengths[n % frameLengths.length]);
+    for (let n = 0; nowMs < paddlingMs; n++) {
+      await frame(frameLengths[n % frameLengths.length], stalls[n % stalls.length]);
+    }
+
     await click("Pause");
     if (!context) throw new Error("the page never set up its sound");
     const sound = await context.startRendering();

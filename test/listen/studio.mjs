@@ -11,13 +11,14 @@ export const sampleRate = 48000;
 
 const timeLimitMs = 180_000;
 
-export async function record({ frameLengths, paddlingMs }) {
+export async function record({ frameLengths, stalls = [0], paddlingMs }) {
   const recording = Promise.withResolvers();
   const server = createServer((request, response) => serve(request, response, recording));
   await once(server.listen(0, "127.0.0.1"), "listening");
 
   const profile = mkdtempSync(join(tmpdir(), "drums-"));
-  const query = `leg=dawn&river=0&frames=${frameLengths}&paddling=${paddlingMs}&rate=${sampleRate}`;
+  const timing = `frames=${frameLengths}&stalls=${stalls}&paddling=${paddlingMs}`;
+  const query = `leg=dawn&river=0&${timing}&rate=${sampleRate}`;
   const browser = openBrowser(`http://127.0.0.1:${server.address().port}/?${query}`, profile);
   const closed = once(browser, "close");
   closed.then(() => recording.reject(new Error("Chromium stopped before it sent a recording")));
