@@ -46,6 +46,30 @@ test("when a busy browser hands over a frame late, the beats are still heard apa
   assertAllHeardApart(await record({ frameLengths: [16], stalls: [0, 0, 230], paddlingMs: 7500 }));
 });
 
+for (const seed of [1, 2, 3, 4, 5, 6]) {
+  test(`however frames and stalls fall, the same beats are heard, and apart (${seed})`, async () => {
+    assertAllHeardApart(await record(drawTiming(seed)));
+  });
+}
+
+// Draws enough frames for seven seconds of the trip, to which a frame adds at most 250 ms.
+function drawTiming(seed) {
+  let state = seed * 104729;
+  const below = limit => (state = (state * 16807) % 2147483647) % limit;
+  const frameLengths = [], stalls = [];
+  let tripMs = 0, paddlingMs = 0;
+  while (tripMs < 7000) {
+    const length = 4 + below(below(6) === 0 ? 400 : 30);
+    const stall = below(3) === 0 ? below(500) : 0;
+    tripMs += Math.min(250, (stalls.at(-1) ?? 0) + length);
+    paddlingMs += length + stall;
+    frameLengths.push(length);
+    stalls.push(stall);
+  }
+
+  return { frameLengths, stalls, paddlingMs };
+}
+
 function assertAllHeardApart(sound) {
   const beats = beatsIn(sound);
   assert.equal(beats.map(beat => beat.tone).join(""), drumming);
