@@ -3,11 +3,10 @@ import router
 import ./logbook
 import ./notices
 import ./rules/canoe { Pace, tick_ms }
-import ./rules/gossip { beat_ms }
 import ./rules/legs { Leg }
 import ./rules/river { River, Side }
 import ./rules/score { Score }
-import ./rules/trip { Event, Trip }
+import ./rules/trip { Trip }
 import ./scene/bow { Stroke }
 import ./scene/camera { Camera }
 import ./sound/cues { Cue, cue_for }
@@ -28,9 +27,6 @@ pub var camera = Camera {}
 pub var last_stroke: Stroke? = none
 pub var is_paused = false
 var seed = 0
-
-// The soonest that another drumbeat may be heard, by the frames' clock.
-var next_beat_ms = 0.0
 
 // Each key or button that's held down, with the pace that it asks for. The latest one wins.
 var held: List<(Text, Pace)> = []
@@ -150,7 +146,7 @@ task flow {
       unspent_ms -= F64(tick_ms)
       for event in @trip.tick(@pace) {
         notices.announce_event(event)
-        sound(event, now, max(0.0, sound_lag_ms - unspent_ms))
+        Speaker.play(cue_for(event, @trip), max(0.0, sound_lag_ms - unspent_ms) / 1000.0)
       }
     }
 
@@ -158,18 +154,6 @@ task flow {
   }
 
   land()
-}
-
-fn sound(event: Event, now_ms: F64, lag_ms: F64) {
-  var delay_ms = lag_ms
-
-  // A slow frame can hold two beats. Played together, nobody could tell which came first.
-  if event is :drumbeat(_) {
-    delay_ms = max(lag_ms, @next_beat_ms - now_ms)
-    @next_beat_ms = now_ms + delay_ms + F64(beat_ms)
-  }
-
-  Speaker.play(cue_for(event, @trip), delay_ms / 1000.0)
 }
 
 fn land() {

@@ -1,16 +1,21 @@
 import test_tabs { wait }
 import ./helpers { afloat, drumming_heard }
+import ./sound/turns { Turns }
 
 with test_tabs, Speaker = TimedSpeaker {}
 
-// Notes when each drumbeat would be heard, in milliseconds. A fake's clock keeps step with the
-// page's only within one `wait`, so each test has just one.
-type TimedSpeaker { beats_at: List<Int> = [] }
+// Notes when each drumbeat would be heard, and how long after it was cued, in milliseconds. A
+// fake's clock keeps step with the page's only within one `wait`, so each test has just one.
+type TimedSpeaker { beats_at: List<Int> = [], waits: List<Int> = [], turns: Turns = Turns() }
 
 TimedSpeaker is Speaker {
   fn play(edit self, cue: Cue, delay_seconds: F64) {
     if cue.sound is not :low_drum | :high_drum { return }
-    @beats_at.push(Clock.now().ms() + (1000.0 * delay_seconds).round().to_int_clamped())
+    now = Clock.now().ms()
+    wanted = now + (1000.0 * delay_seconds).round().to_int_clamped()
+    start = @turns.book(wanted) else panic("a beat was left out")
+    @beats_at.push(start)
+    @waits.push(start - now)
   }
 
   fn set_river_loudness(self, _loudness: F64) {}
@@ -28,6 +33,7 @@ test "the drums keep exact time at any usual frame rate" {
   expect gaps(Speaker.beats_at[..9]) == [200, 200, 400, 200, 200, 400, 200, 200]
   expect gaps(Speaker.beats_at[9..]) == [200, 200, 400, 200, 400, 200, 200, 400, 200]
   expect delays().all(seconds => 0.0 <= seconds < 0.041)
+  expect Speaker.waits.all(ms => 0 <= ms < 41)
 }
 
 // At three frames a second or fewer, two beats can fall in one frame.
@@ -38,5 +44,6 @@ test "however slow the frames, the beats are heard in order, apart and soon" {
   wait(28s / min(rate, 4))
   expect drumming_heard() == "LHL".repeat(3) + "HLHHH".repeat(2)
   expect gaps(Speaker.beats_at).filter(gap => gap < 200) == []
-  expect delays().all(seconds => 0.0 <= seconds < 0.3)
+  expect delays().all(seconds => 0.0 <= seconds < 0.041)
+  expect Speaker.waits.all(ms => 0 <= ms < 300)
 }

@@ -7,13 +7,15 @@ import ../scene/camera { in_meters }
 import ./synth { Sound }
 
 // `pan` goes from -1 on the left to 1 on the right, and `remoteness` from 0 for a sound in the
-// canoe to 1 for one that's muffled and mostly echo. `tuning` multiplies its pitch.
+// canoe to 1 for one that's muffled and mostly echo. `tuning` multiplies its pitch. A cue that
+// `waits_its_turn` is kept a beat's time after the last one that did.
 pub data Cue {
   sound: Sound,
   loudness: F64,
   pan: F64 = 0.0,
   remoteness: F64 = 0.0,
   tuning: F64 = 1.0,
+  waits_its_turn: Bool = false,
 }
 
 spec fn Cue.beat(self) -> Beat? {
@@ -39,6 +41,7 @@ fn drum_on_bank(beat: Beat, drum: Drum, canoe: Canoe) -> Cue {
     remoteness: min(1.0, meters / 90.0),
     // Each drum has a voice of its own, but never so far off that high could be taken for low.
     tuning: 0.96 + F64(drum.along.floor_mod(79)) / 1000.0,
+    waits_its_turn: true,
   }
 }
 
@@ -52,6 +55,7 @@ pub fn cue_for(event: Event, trip: Trip) -> Cue {
 
   // High and low are an octave apart, so drums within a semitone of true can't be confused.
   claim if event is :drumbeat(_) { 0.95 <= result.tuning <= 1.05 }
+  claim result.waits_its_turn == (event is :drumbeat(_))
 
   match event {
     :drumbeat(played) => drum_on_bank(played.beat, trip.river.drums[played.drum], trip.canoe)

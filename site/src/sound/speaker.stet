@@ -2,6 +2,7 @@
 import browser
 import ./cues { Cue }
 import ./synth { Sound }
+import ./turns { Turns }
 
 pub port Speaker {
   play(cue: Cue, delay_seconds: F64)
@@ -22,6 +23,7 @@ pub WebSpeaker is Speaker {
 }
 
 var mixer: Mixer? = none
+var drum_turns = Turns()
 
 // A browser allows sound only after a click or a key, so nothing is set up until it's needed.
 fn wake() -> Mixer? {
@@ -71,7 +73,13 @@ fn Mixer.play(self, cue: Cue, delay_seconds: F64) {
   panner = StereoPannerNode(@context, pan: cue.pan)
   chain([source, muffle, GainNode(@context, gain: cue.loudness), panner, @output])
   chain([panner, GainNode(@context, gain: 0.25 + 1.5 * cue.remoteness), @echo])
-  source.start(@context.current_time + delay_seconds)
+  source.start(start_of(cue, @context.current_time + delay_seconds) else return)
+}
+
+// This goes by the speaker's own clock. A frame's time is out of date if the browser has been busy.
+fn start_of(cue: Cue, wanted_seconds: F64) -> F64? {
+  if not cue.waits_its_turn { return wanted_seconds }
+  F64(try @drum_turns.book((1000.0 * wanted_seconds).ceil().to_int_clamped())) / 1000.0
 }
 
 fn chain(nodes: [AudioNode]) {
