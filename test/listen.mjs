@@ -52,6 +52,11 @@ for (const seed of [1, 2, 3, 4, 5, 6]) {
   });
 }
 
+test("on a link's first screen, each drum that's touched is heard by itself", async () => {
+  const beats = beatsIn(await record({ touches: ["high", "low", "high"] }));
+  assert.equal(beats.map(beat => beat.tone).join(""), "HLH");
+});
+
 // Draws enough frames for seven seconds of the trip, to which a frame adds at most 250 ms.
 function drawTiming(seed) {
   let state = seed * 104729;

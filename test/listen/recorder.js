@@ -1,8 +1,9 @@
-// Runs in the browser before the page's own script. It pushes off, gives the page frames of chosen
-// lengths, and posts back what Web Audio made of that. The clock is its own, so a slow machine hears
-// the same drumming as a fast one.
+// Runs in the browser before the page's own script. It touches any buttons that it's told to, or
+// else pushes off and gives the page frames of chosen lengths, and posts back what Web Audio made of
+// that. The clock is its own, so a slow machine hears the same drumming as a fast one.
 {
   const query = new URLSearchParams(location.search);
+  const touches = query.getAll("touch");
   const frameLengths = query.get("frames").split(",").map(Number);
   const stalls = query.get("stalls").split(",").map(Number);
   const paddlingMs = Number(query.get("paddling"));
@@ -11,19 +12,22 @@
 
   let nowMs = 0;
   let context;
+  let isSoundAllowed = false;
 
-  // It starts suspended, as on a phone, and its clock stands still until the page resumes it.
+  // It starts suspended, as on a phone, and its clock stands still until the page resumes it. That
+  // works only after a click, or once a finger has been lifted.
   window.AudioContext = class extends OfflineAudioContext {
-    #isRunning = false;
+    #madeAtMs = nowMs;
+    #lostMs = null;
 
     constructor() {
       super(2, ((paddlingMs + pausedMs) * sampleRate) / 1000, sampleRate);
       context = this;
     }
 
-    get state() { return this.#isRunning ? "running" : "suspended"; }
-    get currentTime() { return this.#isRunning ? nowMs / 1000 : 0; }
-    async resume() { this.#isRunning = true; }
+    get state() { return this.#lostMs === null ? "suspended" : "running"; }
+    get currentTime() { return (this.#lostMs === null ? this.#madeAtMs : nowMs - this.#lostMs) / 1000; }
+    async resume() { if (isSoundAllowed) this.#lostMs ??= nowMs - this.#madeAtMs; }
   };
 
   const waiting = new Map();
@@ -44,15 +48,35 @@
     await new Promise(resolve => setTimeout(resolve));
   };
 
-  const click = async label => {
+  const find = async label => {
     const button = () =>
-      [...document.querySelectorAll("button")].find(it => it.textContent === label);
+      [...document.querySelectorAll("button")].find(it => it.textContent.startsWith(label));
     while (!button()) await frame(0);
-    button().click();
+    return button();
+  };
+
+  const click = async label => {
+    const button = await find(label);
+    isSoundAllowed = true;
+    button.click();
     await frame(0);
   };
 
-  const record = async () => {
+  // A touch comes half a second after the one before, and lasts 60 ms.
+  const touch = async label => {
+    const button = await find(label);
+    const send = type =>
+      button.dispatchEvent(new PointerEvent(type, { bubbles: true, pointerType: "touch", detail: 1 }));
+    await frame(440);
+    send("pointerdown");
+    await frame(60);
+    isSoundAllowed = true;
+    send("pointerup");
+    send("click");
+    await frame(0);
+  };
+
+  const paddle = async () => {
     await click("Push off");
     await frame(0);
     for (let n = 0; nowMs < paddlingMs; n++) {
@@ -60,7 +84,13 @@
     }
 
     await click("Pause");
+  };
+
+  const record = async () => {
+    for (const label of touches) await touch(label);
+    if (touches.length === 0) await paddle();
     if (!context) throw new Error("the page never set up its sound");
+    if (context.state !== "running") throw new Error("the page left its sound suspended");
     const sound = await context.startRendering();
     return new Blob([sound.getChannelData(0), sound.getChannelData(1)]);
   };

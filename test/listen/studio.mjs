@@ -11,14 +11,15 @@ export const sampleRate = 48000;
 
 const timeLimitMs = 180_000;
 
-export async function record({ frameLengths, stalls = [0], paddlingMs }) {
+export async function record({ touches = [], frameLengths = [], stalls = [0], paddlingMs = 0 }) {
   const recording = Promise.withResolvers();
   const server = createServer((request, response) => serve(request, response, recording));
   await once(server.listen(0, "127.0.0.1"), "listening");
 
   const profile = mkdtempSync(join(tmpdir(), "drums-"));
   const timing = `frames=${frameLengths}&stalls=${stalls}&paddling=${paddlingMs}`;
-  const query = `leg=dawn&river=0&${timing}&rate=${sampleRate}`;
+  const query = `leg=dawn&river=0&${timing}&rate=${sampleRate}`
+    + touches.map(label => `&touch=${label}`).join("");
   const browser = openBrowser(`http://127.0.0.1:${server.address().port}/?${query}`, profile);
   const closed = once(browser, "close");
   closed.then(() => recording.reject(new Error("Chromium stopped before it sent a recording")));
