@@ -57,6 +57,12 @@ test("on a link's first screen, each drum that's touched is heard by itself", as
   assert.equal(beats.map(beat => beat.tone).join(""), "HLH");
 });
 
+for (const [drum, tone] of [["low", "L"], ["high", "H"]]) {
+  test(`the very first touch is heard without waiting for another (${drum})`, async () => {
+    assert.deepEqual(beatsIn(await record({ touches: [drum] })).map(beat => beat.tone), [tone]);
+  });
+}
+
 // Draws enough frames for seven seconds of the trip, to which a frame adds at most 250 ms.
 function drawTiming(seed) {
   let state = seed * 104729;
