@@ -32,6 +32,17 @@ fn wake() -> Mixer? {
   @mixer
 }
 
+// A touch allows sound only as the finger lifts, which is after a drum or a paddle has asked for
+// it.
+task wake_after_touch {
+  run while @mixer is not none
+
+  loop {
+    await Window.wait_for(["pointerup"])
+    _ = wake()
+  }
+}
+
 // A phone suspends sound for a call or a locked screen. If this is refused, the next cue asks
 // again.
 action resume(context: AudioContext) {
