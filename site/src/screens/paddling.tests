@@ -122,3 +122,14 @@ test "the phrases stay in view as a reminder" {
   expect tab.texts(css(".reminder li")) == ["rock", "left", "right", "clear"]
   expect tab.name_of(css(".reminder li:nth-child(2) .beats")) == "low low"
 }
+
+test "a caption leaves the buttons on the screen of a phone that's held sideways" {
+  tab = afloat()
+  tab.resize(568, 320)
+  tab.press("c")
+  wait(3s)
+  for _ in 0..3 { tab.press("left") }
+  expect tab.texts(css(".words b")) == ["clear"] and tab.count(css(".notice span")) == 1
+  left = tab.bounding_box("Left")
+  expect left.y + left.height <= 320.0
+}
