@@ -1,4 +1,4 @@
-import test_tabs { BrowserTab, css, wait }
+import test_tabs { BrowserTab, becomes_true, css, open_tab, wait }
 import ../helpers { SilentSpeaker, afloat, meters_left }
 import ../sound/speaker { Speaker }
 
@@ -132,4 +132,40 @@ test "a caption leaves the buttons on the screen of a phone that's held sideways
   expect tab.texts(css(".words b")) == ["clear"] and tab.count(css(".notice span")) == 1
   left = tab.bounding_box("Left")
   expect left.y + left.height <= 320.0
+}
+
+// These are phones both ways up, with and without the browser's own bars, and then larger screens.
+const screen_sizes = [
+  (320, 460), (320, 568), (360, 640), (390, 664), (568, 280), (568, 320), (667, 331), (667, 375),
+  (740, 280), (844, 340), (932, 430), (640, 481), (768, 1024), (1200, 481), (1280, 720),
+]
+
+test "on any screen, the buttons stay put, and all that a trip shows fits without overlapping" {
+  set_time_limit(120s)
+  tab = open_tab("/?leg=dusk&river=3")
+  tab.set_frame_rate(4)
+  tab.click("Push off")
+  buttons_at_first = screen_sizes.map(((width, height)) => {
+    tab.resize(width, height)
+    tab.bounding_boxes(css(".control"))
+  })
+
+  // It's at its most crowded with every phrase in the reminder, a caption and the longest notice.
+  tab.press("c")
+  expect becomes_true(
+    40s,
+    () => tab.is_visible("You barge into the hippo, and she barges back.")
+      and tab.texts(css(".words b")) == ["hippo", "wait"],
+  )
+  for n, (width, height) in screen_sizes {
+    tab.resize(width, height)
+    expect tab.bounding_boxes(css(".control")) == buttons_at_first[n]
+    parts = tab.bounding_boxes(
+      css(".progress, .paddling button, .reminder li, .words > span, .notice span")
+    )
+    for i, part in parts {
+      expect 0.0 <= part.x <= F64(width) - part.width and 0.0 <= part.y <= F64(height) - part.height
+      expect not parts[..i].any(other => other.overlaps(part))
+    }
+  }
 }
