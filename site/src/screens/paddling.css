@@ -26,7 +26,7 @@ h1 { margin: 0; font-size: clamp(1rem, 4vw, 1.4rem); }
 
 @media (max-height: 480px) and (min-width: 780px) {
   .progress { flex-basis: 12rem; }
-  .reminder { column-gap: .6rem; margin: -4.6rem auto 0; font-size: .75rem; }
+  .reminder { column-gap: .6rem; margin: -4.1rem auto 0; font-size: .75rem; }
 }
 
 .notice { margin: auto 0 0; text-align: center; }
@@ -53,3 +53,14 @@ h2 { font: 600 1.6rem var(--font-heading); }
 
 .control:nth-child(3) { margin-left: auto; }
 .control:active, .control[aria-pressed="true"] { background: var(--paper); color: var(--ink); }
+
+@media (max-height: 480px) {
+  .paddling { gap: .25rem; }
+  .notice span { padding: .3rem .8rem; border-radius: 1rem; font-size: .9rem; line-height: 1.25; }
+}
+
+/* A phone that's held sideways has room for a notice only between the two pairs of buttons. */
+@media (max-height: 480px) and (min-width: 561px) {
+  .notice { position: absolute; inset: auto 11rem .6rem; }
+  .paddling > footer { margin-top: auto; }
+}
