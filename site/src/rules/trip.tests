@@ -71,6 +71,18 @@ test "a hippo can't be outrun" {
   expect paddle_for(edit trip, 20, :hurry) == [:mishap(:hippo)]
 }
 
+test "news of a hippo who has waded off is stale, even once the canoe is past where she stood" {
+  var trip = Trip(River(:night, 3))
+  hippo = trip.hazards.first_where(hazard => hazard.danger == :hippo) else panic("there's no hippo")
+  while hippo.along - trip.canoe.along > 20 * meter { _ = trip.tick(:drift) }
+  while not trip.tick(:wait).has(:hippo_left) {}
+  heard = trip.gossip.delivered.size
+  _ = paddle_for(edit trip, 10, :drift)
+  news = trip.gossip.delivered[heard]
+  expect news.message.words() == [:hippo, :wait] and news.truth.position.along > hippo.along
+  expect news.verdict() == :stale
+}
+
 test "a current carries the canoe one lane over" {
   currents: List<Current> = [Current { along: 5 * meter, toward: :right }]
   var trip = Trip(River { length: 20 * meter, sight: 20 * meter, currents })
