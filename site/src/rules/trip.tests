@@ -133,3 +133,26 @@ test "however wildly it's paddled, every beat that sounded is in the gossip at t
     expect sounded == recorded
   }
 }
+
+test "however wildly it's paddled, news is late just when the canoe got to the danger first" {
+  set_time_limit(120s)
+  for seed in 0..100 {
+    var rng = random.new(seed)
+    var pace = Pace.drift
+    var reached = List<Hazard>()
+    var were_late = List<Bool>()
+    var trip = Trip(River(Leg.all[seed % 4], seed))
+    while not trip.has_landed() {
+      if rng.chance(0.01) { _ = trip.stroke(Side.all[rng.below(2)]) }
+      if rng.chance(0.005) { pace = Pace.all[rng.below(3)] }
+      from = trip.canoe.along
+      _ = trip.tick(pace)
+      reached.append(trip.hazards.filter(hazard => from < hazard.along <= trip.canoe.along))
+      if trip.gossip.delivered.get(were_late.size) is some(news) {
+        were_late.push(news.message.seen.most_urgent() is some(hazard) and reached.has(hazard))
+      }
+    }
+
+    expect trip.gossip.delivered.map(news => news.verdict() == :late) == were_late
+  }
+}
