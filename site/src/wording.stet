@@ -5,6 +5,7 @@ import ./rules/lookout { Sighting }
 import ./rules/message { Delivery, Message }
 import ./rules/phrases { Phrase }
 import ./rules/river { River }
+import ./rules/trip { Trip }
 
 pub fn spoken(phrases: [Phrase]) -> Text { phrases.map(phrase => phrase.name).join(", ") }
 
@@ -39,16 +40,16 @@ fn describe(sighting: Sighting) -> Text {
   "{place}, with {name_of(hazard.danger)} {meters} m ahead"
 }
 
-pub fn story_of(delivery: Delivery, river: River) -> Text {
+pub fn story_of(delivery: Delivery, trip: Trip) -> Text {
   sent = delivery.message
   drums = sent.relay.drums().size.with_noun("drum", "drums")
-  outcome: Text = match delivery.verdict() {
+  outcome: Text = match trip.verdict_on(delivery) {
     :good => "It still held when you heard it."
     :stale => "By then you were {describe(delivery.truth)}."
     :late => "By then you had already reached the danger."
   }
 
-  "The lookout at {village_of(sent, river)} saw you {describe(sent.seen)}. "
+  "The lookout at {village_of(sent, trip.river)} saw you {describe(sent.seen)}. "
     + "Her news took {drums} and {age_in_seconds(delivery).to_fixed(1)} seconds to reach you. "
     + outcome
 }

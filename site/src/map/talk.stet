@@ -15,7 +15,7 @@ pub view Talk(trip: Trip, chart: Chart, chosen: Int, on.choose: Int) {
     label = Point { x: @label_xs[i], y: label_y }
     // The keyboard chooses a message from the table instead.
     <g
-      class="message news-{delivery.verdict().name}"
+      class="message news-{trip.verdict_on(delivery).name}"
       class.chosen={i == chosen}
       role="presentation"
       on.click={on.choose(i)}

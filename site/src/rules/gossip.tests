@@ -46,7 +46,8 @@ test "each drum repeats the message in the same rhythm, until it reaches the can
   expect heard[5..]
     == [(90, 2, :high), (100, 2, :low), (110, 2, :high), (130, 2, :low), (140, 2, :low)]
   expect gossip.delivered.map(it => it.message.words()) == [[:rock, :left]]
-  expect gossip.delivered[0].age_in_ticks() == 120 and gossip.delivered[0].verdict() == :good
+  expect gossip.delivered[0].age_in_ticks() == 120
+    and gossip.delivered[0].verdict(test_river().hazards) == :good
 }
 
 test "news from farther away is older" {
@@ -61,14 +62,14 @@ test "a message is about where the canoe was, even after it has moved" {
   _ = listen(edit gossip, 35, 2, 0, 21)
   _ = listen(edit gossip, 35, 3, 21, 200)
   expect gossip.delivered[0].message.words() == [:rock, :left]
-  expect gossip.delivered[0].verdict() == :stale
+  expect gossip.delivered[0].verdict(test_river().hazards) == :stale
 }
 
 test "a warning that arrives at its hazard or after it is late" {
   var gossip = Gossip()
   _ = listen(edit gossip, 35, 2, 0, 21)
   _ = listen(edit gossip, each(40, 41), 2, 21, 200)
-  expect gossip.delivered[0].verdict() == :late
+  expect gossip.delivered[0].verdict(test_river().hazards) == :late
 }
 
 test "a warning is repeated after a rest, but clear is said once" {

@@ -1,4 +1,5 @@
 // One lookout's report, from the sighting that began it to its arrival at the canoe.
+import ./hazards { Hazard }
 import ./lookout { Sighting }
 import ./phrases { Beat, Phrase, decode, drumming, encode, reading, reads_back }
 import ./relay { Drumbeat, Relay }
@@ -57,8 +58,11 @@ pub data Delivery { message: Message, heard_at_tick: Int, truth: Sighting }
 
 pub fn Delivery.age_in_ticks(self) -> Int { @heard_at_tick - @message.seen_at_tick }
 
-pub fn Delivery.verdict(self) -> Verdict {
-  if @message.seen.most_urgent() is some(hazard) and hazard.along <= @truth.position.along {
+// A hazard that isn't among the `remaining` left before the canoe got there, so was never reached.
+pub fn Delivery.verdict(self, remaining: [Hazard]) -> Verdict {
+  if @message.seen.most_urgent() is some(hazard)
+      and remaining.has(hazard)
+      and hazard.along <= @truth.position.along {
     return :late
   }
 

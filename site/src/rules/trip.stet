@@ -3,7 +3,7 @@ import ./canoe { Canoe, Pace, tick_ms }
 import ./gossip { Gossip }
 import ./hazards { Danger, Hazard, lane_width, meter }
 import ./lookout { Sighting, look }
-import ./message { Delivery, Message }
+import ./message { Delivery, Message, Verdict }
 import ./relay { Drumbeat }
 import ./river { River, Side }
 
@@ -55,6 +55,8 @@ pub fn Trip.has_landed(self) -> Bool { @canoe.along >= @river.length }
 pub fn Trip.pots(self) -> Int { max(0, pots_aboard - @mishaps.size) }
 
 pub fn Trip.seconds(self) -> Int { @ticks * tick_ms / 1000 }
+
+pub fn Trip.verdict_on(self, news: Delivery) -> Verdict { news.verdict(@hazards) }
 
 // The index of the latest waypoint in the route, as it stood after that many ticks.
 pub fn waypoint_at(ticks: Int) -> Int { (ticks - 1) / ticks_between_waypoints }

@@ -80,7 +80,7 @@ test "news of a hippo who has waded off is stale, even once the canoe is past wh
   _ = paddle_for(edit trip, 10, :drift)
   news = trip.gossip.delivered[heard]
   expect news.message.words() == [:hippo, :wait] and news.truth.position.along > hippo.along
-  expect news.verdict() == :stale
+  expect trip.verdict_on(news) == :stale
 }
 
 test "a current carries the canoe one lane over" {
@@ -153,6 +153,6 @@ test "however wildly it's paddled, news is late just when the canoe got to the d
       }
     }
 
-    expect trip.gossip.delivered.map(news => news.verdict() == :late) == were_late
+    expect trip.gossip.delivered.map(news => trip.verdict_on(news) == :late) == were_late
   }
 }

@@ -4,7 +4,6 @@ import icons { Icon }
 import extra/data_table { column }
 import ../recital
 import ../rules/message { Delivery, Verdict }
-import ../rules/river { River }
 import ../rules/trip { Trip }
 import ../wording { age_in_seconds, spoken, story_of, village_of }
 import ./notation { Beats }
@@ -21,7 +20,7 @@ fn entries(trip: Trip) -> List<Entry> {
       said: spoken(delivery.message.words()),
       drums: delivery.message.relay.drums().size,
       age: age_in_seconds(delivery),
-      verdict: delivery.verdict(),
+      verdict: trip.verdict_on(delivery),
     }
   })
 }
@@ -40,7 +39,7 @@ pub view GossipList(trip: Trip, chosen: Int, on.choose: Int) {
   <div class="gossip">
     if trip.gossip.delivered.get(chosen) is some(delivery) {
       <Story
-        river={trip.river}
+        trip={trip}
         delivery={delivery}
         index={chosen}
         count={trip.gossip.delivered.size}
@@ -73,7 +72,7 @@ pub view GossipList(trip: Trip, chosen: Int, on.choose: Int) {
   </div>
 }
 
-view Story(river: River, delivery: Delivery, index: Int, count: Int, on.choose: Int) {
+view Story(trip: Trip, delivery: Delivery, index: Int, count: Int, on.choose: Int) {
   words = delivery.message.words()
 
   <section class="story">
@@ -99,7 +98,7 @@ view Story(river: River, delivery: Delivery, index: Int, count: Int, on.choose: 
     </div>
     <div aria-live="polite">
       <h3>"“{spoken(words)}” " <Beats beats={delivery.message.relay.current.beats}/></h3>
-      <p>{story_of(delivery, river)}</p>
+      <p>{story_of(delivery, trip)}</p>
     </div>
   </section>
 }

@@ -18,7 +18,7 @@ table greeting(pots: Int) -> Str {
 
 pub view Landing(leg: Leg, trip: Trip) {
   // News that went wrong makes the best story, so the map opens on the first of that.
-  var chosen: Int = trip.gossip.delivered.find_where(news => news.verdict() != :good) else 0
+  var chosen: Int = trip.gossip.delivered.find_where(news => trip.verdict_on(news) != :good) else 0
 
   <article class="sheet">
     <header>
