@@ -80,15 +80,18 @@ pub fn Trip.sighting(self) -> Sighting {
   look(@canoe.position(), @hazards, @river.sight)
 }
 
+// Whether the drum has a neighbor upstream that's nearer to the canoe.
+spec fn Trip.has_nearer_neighbor(self, drum: Size) -> Bool {
+  drum > 0 and @canoe.along - @river.drums[drum - 1].along < @river.drums[drum].along - @canoe.along
+}
+
 // Whether `news` is that message arriving now, from a drum whose neighbor upstream is no nearer.
 spec fn Trip.is_arrival_of(self, message: Message, news: Delivery) -> Bool {
-  drum = news.message.drum()
   news.message.seen == message.seen
     and news.message.seen_at_tick == message.seen_at_tick
     and news.heard_at_tick == @ticks
     and news.truth == @sighting()
-    and (drum == 0
-      or @river.drums[drum].along - @canoe.along <= @canoe.along - @river.drums[drum - 1].along)
+    and not @has_nearer_neighbor(news.message.drum())
 }
 
 // The canoe is holding a line in watched water, and isn't about to land.
@@ -143,6 +146,11 @@ pub fn Trip.tick(edit self, pace: Pace) -> List<Event> {
       and @is_arrival_of(before, news)
   } else {
     @gossip.delivered == old @gossip.delivered
+  }
+
+  // A drummer who has just finished passes the message on only if that brings it nearer.
+  claim if drumbeats(result).size > 0 and @gossip.in_the_air is some(message) {
+    not message.relay.is_told() or @has_nearer_neighbor(message.drum())
   }
 
   // A hazard goes only when the paddler is told that a hippo has left, and none comes back.
