@@ -12,6 +12,22 @@ experimental, and this one has been tried only in Chromium.
     stet test --scripts # also listens to the built page
     stet prove
 
+## Open questions for the owner
+
+1. **Should the farthest drums be louder?** Advice counts from a message's first beat, but at night
+   that can be 100 meters off, and the test's ear can't pick it out of the river's noise. Only a
+   faint ring in the fog, or a caption, marks it. Louder drums would let a listener read far news at
+   once, so that it wouldn't be stale. Someone should listen, and also judge whether captions are
+   right to hide a drum's tones beyond 40 meters, since that ear can read them at about 50.
+2. **Should a lookout speak while the canoe is changing lanes?** She waits, so that her advice counts
+   from one lane. A paddler who never stops zigzagging can hit a reef with no warning.
+3. **Should a message allow for the canoe's speed?** It's passed to the drum that's nearer at that
+   moment, and the canoe moves on while she plays. So for a paddler who heeds the drums, 7% to 27% of
+   a leg's messages end at a drum that's no longer the nearest.
+4. **Should Wait and Hurry also work as switches?** They have to be held, so a single click, such as
+   a screen reader sends, does nothing.
+5. **Should a landing's map outlast a reload?** Only the best score and the river are kept.
+
 ## How to play
 
 The jetty teaches each leg's phrases, and has two drums to try and a test for your ear.
@@ -29,12 +45,17 @@ and ↓ or S to wait. C switches captions, and P pauses. There are buttons for a
 A message starts faintly at a lookout downstream, and is repeated from drum to drum until it
 reaches you. Its advice counts from where you were at that first faint beat.
 
-Each trip has new rocks. The address names the river, so a link gives a friend the same one. The
-browser remembers your best trip down each leg, by pots and then by time.
+Choosing a leg gives new rocks, and turning back to the jetty keeps them. The address names the
+river, so a link gives a friend the same one. The browser remembers your best trip down each leg, by
+pots and then by time.
+
+At the landing, news is late if you had reached its hazard when it arrived. Otherwise it's stale if
+a lookout would by then have said something else, as when a hippo has waded off.
 
 ## The rules it keeps
 
-These are proved, for every call that returns. The files are in site/src/rules, apart from the last.
+These are proved, for every call that returns. The files are in site/src/rules, or for the last two
+rules in site/src/sound.
 
 - **Each phrase has one meaning, and none is the beginning of another.** No two phrases have the
   same beats or meaning, and any message reads back as it was meant, even with no pauses
@@ -50,28 +71,34 @@ These are proved, for every call that returns. The files are in site/src/rules, 
   (lookout.stet).
 - **A canoe with a hazard in its path and in sight is warned,** by the next lookout downstream, if
   there is one. She starts as soon as the drums are free and rested and the canoe is holding a line,
-  except in the last ten meters (trip.stet).
+  except in the last ten meters (trip.stet). The warning may still arrive too late.
 - **Relayed messages keep their beats unchanged and in order,** through any number of drums, and
   skip no drum (relay.stet, message.stet). The beats that a tick gives out to be sounded are exactly
   those, on the same drums (trip.stet).
 - **No message is dropped or stalls before the canoe lands.** Its next beat always comes within 0.4
-  seconds of the trip's time, and it leaves the air only by being delivered. It's then whole, reads
-  as her report, and is at a drum whose neighbor upstream is no nearer the canoe (trip.stet,
-  gossip.stet, message.stet).
+  seconds of the trip's time, and it leaves the air only by being delivered. It's then whole, and
+  reads as her report (trip.stet, gossip.stet, message.stet).
+- **A message is passed on only while that brings it nearer.** When a drummer finishes, it goes to
+  the next drum upstream if that one is nearer the canoe, and is otherwise delivered (trip.stet).
 - **A high beat is cued as the high drum, and a low one as the low,** tuned within 5% of true. No
-  other event of a trip is cued as a drum (site/src/sound/cues.stet).
+  other event of a trip is cued as a drum (cues.stet).
+- **A trip's beats take turns,** at least 0.2 seconds apart. A beat is held back only as long as
+  that takes, and is left out only if it would be over a second late (turns.stet).
 
-The proofs take the river as it's given, and stop at a tick's events and their cues. These are only
-tested.
+The proofs take the river as it's given, and stop at a tick's events, their cues and their turns.
+These are only tested.
 
 - That the rivers have their drums in order, a lookout for all their water, and a way through.
-- That a message stops at the nearest drum, that the landing never cuts one short, and that "clear"
-  is said once.
-- That the page sends each cue to the speaker in time. The rhythm is exact at 25 frames a second or
-  more. Below that it's uneven, but beats stay in order and at least 0.2 seconds apart.
-- That the high drum is an octave above the low one, and that the drums can be heard.
-  test/listen.mjs renders a trip's first two messages through Chromium's Web Audio, and picks each
-  beat's tone and time out of the samples. Nobody has listened to the sound yet.
+- That the landing never cuts a message short, and that "clear" is said once.
+- That the page sends each cue to the speaker in time, and plays each beat at its turn. The rhythm
+  is steady at 25 frames a second or more. Below that, or if the browser stalls, it's uneven, but
+  no beat is lost or out of order. Beats are left out only while the browser has stopped the sound.
+- That the high drum is an octave above the low one, and that drums within about 50 meters can be
+  heard. test/listen.mjs renders the first leg's first two messages, and touches on the jetty's
+  drums, through Chromium's Web Audio, and picks each beat's tone and time out of the samples. Nobody
+  has listened to the sound yet.
+- That the paddling buttons stay in place, and the captions fit, on screens down to 320 by 460 or
+  568 by 280.
 - That the captions, the map and its table agree with what was drummed, and say which news was stale
   or late.
 - That the legs are fair. On the rivers tried, a simulated paddler who heeds the drums within a
