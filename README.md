@@ -19,11 +19,11 @@ experimental, and this one has been tried only in Chromium.
    faint ring in the fog, or a caption, marks it. Louder drums would let a listener read far news at
    once, so that it wouldn't be stale. Someone should listen, and also judge whether captions are
    right to hide a drum's tones beyond 40 meters, since that ear can read them at about 50.
-2. **Should a lookout speak while the canoe is changing lanes?** She waits, so that her advice counts
-   from one lane. A paddler who never stops zigzagging can hit a reef with no warning.
+2. **Should a lookout speak while the canoe is changing lanes?** She waits, so that her advice
+   counts from one lane. A paddler who never stops zigzagging can hit a reef with no warning.
 3. **Should a message allow for the canoe's speed?** It's passed to the drum that's nearer at that
-   moment, and the canoe moves on while she plays. So for a paddler who heeds the drums, 7% to 27% of
-   a leg's messages end at a drum that's no longer the nearest.
+   moment, and the canoe moves on while she plays. So for a paddler who heeds the drums, 7% to 27%
+   of a leg's messages end at a drum that's no longer the nearest.
 4. **Should Wait and Hurry also work as switches?** They have to be held, so a single click, such as
    a screen reader sends, does nothing.
 5. **Should a landing's map outlast a reload?** Only the best score and the river are kept.
@@ -95,8 +95,8 @@ These are only tested.
   no beat is lost or out of order. Beats are left out only while the browser has stopped the sound.
 - That the high drum is an octave above the low one, and that drums within about 50 meters can be
   heard. test/listen.mjs renders the first leg's first two messages, and touches on the jetty's
-  drums, through Chromium's Web Audio, and picks each beat's tone and time out of the samples. Nobody
-  has listened to the sound yet.
+  drums, through Chromium's Web Audio, and picks each beat's tone and time out of the samples.
+  Nobody has listened to the sound yet.
 - That the paddling buttons stay in place, and the captions fit, on screens down to 320 by 460 or
   568 by 280.
 - That the captions, the map and its table agree with what was drummed, and say which news was stale
@@ -113,7 +113,8 @@ it shows began at a village.
 ## The code
 
 In site/src, rules/ has the game, with no page in it. voyage.stet runs its clock. scene/ draws the
-view from the canoe, map/ draws the map, sound/ makes and plays the sounds, and screens/ has the rest.
+view from the canoe, map/ draws the map, sound/ makes and plays the sounds, and screens/ has the
+rest.
 
 It uses Stet's look, icons, dialog, shortcuts, data table and zoomable picture. It leaves out
 toasts, since they'd stack over the paddling buttons and only the latest notice matters, and

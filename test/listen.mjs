@@ -47,7 +47,7 @@ test("when a busy browser hands over a frame late, the beats are still heard apa
 });
 
 for (const seed of [1, 2, 3, 4, 5, 6]) {
-  test(`however frames and stalls fall, the same beats are heard, and apart (${seed})`, async () => {
+  test(`however frames and stalls fall, the beats are all heard, apart (${seed})`, async () => {
     assertAllHeardApart(await record(drawTiming(seed)));
   });
 }

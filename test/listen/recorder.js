@@ -1,6 +1,6 @@
 // Runs in the browser before the page's own script. It touches any buttons that it's told to, or
-// else pushes off and gives the page frames of chosen lengths, and posts back what Web Audio made of
-// that. The clock is its own, so a slow machine hears the same drumming as a fast one.
+// else pushes off and gives the page frames of chosen lengths, and posts back what Web Audio made
+// of that. The clock is its own, so a slow machine hears the same drumming as a fast one.
 {
   const query = new URLSearchParams(location.search);
   const touches = query.getAll("touch");
@@ -26,7 +26,11 @@
     }
 
     get state() { return this.#lostMs === null ? "suspended" : "running"; }
-    get currentTime() { return (this.#lostMs === null ? this.#madeAtMs : nowMs - this.#lostMs) / 1000; }
+
+    get currentTime() {
+      return (this.#lostMs === null ? this.#madeAtMs : nowMs - this.#lostMs) / 1000;
+    }
+
     async resume() { if (isSoundAllowed) this.#lostMs ??= nowMs - this.#madeAtMs; }
   };
 
@@ -65,8 +69,8 @@
   // A touch comes half a second after the one before, and lasts 60 ms.
   const touch = async label => {
     const button = await find(label);
-    const send = type =>
-      button.dispatchEvent(new PointerEvent(type, { bubbles: true, pointerType: "touch", detail: 1 }));
+    const finger = { bubbles: true, pointerType: "touch", detail: 1 };
+    const send = type => button.dispatchEvent(new PointerEvent(type, finger));
     await frame(440);
     send("pointerdown");
     await frame(60);

@@ -12,7 +12,7 @@ pub fn Turns.new() -> Turns { Turns {} }
 pub fn Turns.book(edit self, wanted_ms: Int) -> Int? {
   claim @latest_ms == if result is none { old @latest_ms } else { result }
 
-  // No beat is early, a second late, or within 0.2 seconds of the one before.
+  // No beat is early, over a second late, or within 0.2 seconds of the one before.
   claim if result is some(start) { wanted_ms <= start <= wanted_ms + 1000 }
   claim if result is some(start) and old @latest_ms is some(before) { start >= before + 200 }
 
