@@ -12,22 +12,6 @@ experimental, and this one has been tried only in Chromium.
     stet test --scripts # also listens to the built page
     stet prove
 
-## Open questions for the owner
-
-1. **Should the farthest drums be louder?** Advice counts from a message's first beat, but at night
-   that can be 100 meters off, and the test's ear can't pick it out of the river's noise. Only a
-   faint ring in the fog, or a caption, marks it. Louder drums would let a listener read far news at
-   once, so that it wouldn't be stale. Someone should listen, and also judge whether captions are
-   right to hide a drum's tones beyond 40 meters, since that ear can read them at about 50.
-2. **Should a lookout speak while the canoe is changing lanes?** She waits, so that her advice
-   counts from one lane. A paddler who never stops zigzagging can hit a reef with no warning.
-3. **Should a message allow for the canoe's speed?** It's passed to the drum that's nearer at that
-   moment, and the canoe moves on while she plays. So for a paddler who heeds the drums, 7% to 27%
-   of a leg's messages end at a drum that's no longer the nearest.
-4. **Should Wait and Hurry also work as switches?** They have to be held, so a single click, such as
-   a screen reader sends, does nothing.
-5. **Should a landing's map outlast a reload?** Only the best score and the river are kept.
-
 ## How to play
 
 The jetty teaches each leg's phrases, and has two drums to try and a test for your ear.
@@ -42,8 +26,15 @@ The jetty teaches each leg's phrases, and has two drums to try and a test for yo
 Tap ← or → (or A or D) for one stroke, so "rock, left, left" means two taps. Hold ↑ or W to hurry,
 and ↓ or S to wait. C switches captions, and P pauses. There are buttons for all of these.
 
-A message starts faintly at a lookout downstream, and is repeated from drum to drum until it
-reaches you. Its advice counts from where you were at that first faint beat.
+The Wait and Hurry buttons are also switches. A click that comes with no press of a pointer or of
+Space, such as Enter gives, switches that pace on, and another switches it off. Switching one on
+switches the other off, and outranks a hold that's already under way. Starting any hold, pausing or
+leaving the river switches both off. Letting go never switches anything on.
+
+A message starts at a lookout downstream, and is repeated from drum to drum until it reaches you.
+She gives one call, a stroke on a bell, with its first beat, and her advice counts from where you
+were then. Drummers who pass it on give none. The call is the same for every message and from any
+distance, so it tells you only that you've been seen. Every jetty lets you hear it.
 
 Choosing a leg gives new rocks, and turning back to the jetty keeps them. The address names the
 river, so a link gives a friend the same one. The browser remembers your best trip down each leg, by
@@ -51,6 +42,19 @@ pots and then by time.
 
 At the landing, news is late if you had reached its hazard when it arrived. Otherwise it's stale if
 a lookout would by then have said something else, as when a hippo has waded off.
+
+## Its limits
+
+These are meant.
+
+- **Far drums are faint,** and captions hide their tones beyond 40 meters. Louder drums would let
+  far news be read at once, so that it wouldn't be stale.
+- **A lookout waits for the canoe to hold a line,** so that her advice counts from one lane. A
+  paddler who never stops zigzagging can hit a reef with no warning.
+- **A message doesn't allow for the canoe's speed.** It's passed to the drum that's nearer at that
+  moment, so it can end at one that's no longer the nearest.
+- **A screen reader which imitates a pointer's press gets only a brief hold** of Wait or Hurry.
+- **A reload loses the map.** Only the best score and the river are kept.
 
 ## The rules it keeps
 
