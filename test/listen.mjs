@@ -4,7 +4,7 @@
 import assert from "node:assert/strict";
 import { test } from "node:test";
 import { beatsIn, level } from "./listen/ear.mjs";
-import { record } from "./listen/studio.mjs";
+import { record } from "./listen/recorder.mjs";
 
 // Three drums say "clear", and then two say "rock, right".
 const drumming = "LHL".repeat(3) + "HLHHH".repeat(2);

@@ -1,5 +1,5 @@
 // Picks the drumbeats out of a recording. It knows the two pitches, and nothing else of the game.
-import { sampleRate } from "./studio.mjs";
+import { sampleRate } from "./recorder.mjs";
 
 const stepMs = 4;
 const windowMs = 24;

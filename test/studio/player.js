@@ -1,0 +1,55 @@
+// Runs in the browser before the page's own script, and gives a scene what it needs to play the
+// game. The page gets a frame only when the scene gives it one, so a slow machine plays the same
+// trip as a fast one.
+const player = { nowMs: 0 };
+
+{
+  localStorage.clear();
+
+  const waiting = new Map();
+  let requests = 0;
+  window.cancelAnimationFrame = request => waiting.delete(request);
+  window.requestAnimationFrame = callback => {
+    waiting.set(++requests, callback);
+    return requests;
+  };
+
+  // A frame is stamped when it falls due. If the browser is busy, the page hears of it only later.
+  player.frame = async (ms, stallMs = 0) => {
+    const stamp = player.nowMs + ms;
+    player.nowMs = stamp + stallMs;
+    const callbacks = [...waiting.values()];
+    waiting.clear();
+    for (const callback of callbacks) callback(stamp);
+    await new Promise(resolve => setTimeout(resolve));
+  };
+
+  player.wait = async ms => {
+    for (let left = ms; left > 0; left -= 250) await player.frame(Math.min(250, left));
+  };
+
+  player.find = async label => {
+    const button = () =>
+      [...document.querySelectorAll("button")].find(it => it.textContent.startsWith(label));
+    for (let tries = 0; !button(); tries++) {
+      if (tries === 2000) throw new Error(`there's no button that says ${label}`);
+      await player.frame(0);
+    }
+
+    return button();
+  };
+
+  player.click = async label => {
+    (await player.find(label)).click();
+    await player.frame(0);
+  };
+
+  player.pushOff = async () => {
+    await player.click("Push off");
+    await player.frame(0);
+  };
+
+  player.texts = selector => [...document.querySelectorAll(selector)].map(it => it.textContent);
+
+  player.metersLeft = () => parseInt(player.texts(".progress p")[0]);
+}
