@@ -70,6 +70,9 @@ function openBrowser(address, profile) {
 
   const flags = ["--headless", "--disable-background-networking", `--user-data-dir=${profile}`];
 
+  // A scene's clicks aren't a person's, so a real audio context stays suspended on any machine.
+  flags.push("--autoplay-policy=document-user-activation-required");
+
   // Chromium has no sandbox for root. All that it opens here is this project's own page.
   if (process.getuid?.() === 0) flags.push("--no-sandbox");
 
