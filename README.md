@@ -36,6 +36,9 @@ She gives one call, a stroke on a bell, with its first beat, and her advice coun
 were then. Drummers who pass it on give none. The call is the same for every message and from any
 distance, so it tells you only that you've been seen. Every jetty lets you hear it.
 
+If the browser has no sound, or refuses to start it, the game runs silently. Pushing off with
+captions off then shows a notice that says so.
+
 Choosing a leg gives new rocks, and turning back to the jetty keeps them. The address names the
 river, so a link gives a friend the same one. The browser remembers your best trip down each leg, by
 pots and then by time.
@@ -101,6 +104,8 @@ These are only tested.
   heard. test/listen.mjs renders the first leg's first two messages, and touches on the jetty's
   drums, through Chromium's Web Audio, and picks each beat's tone and time out of the samples.
   Nobody has listened to the sound yet.
+- That no failure of sound stops a trip. test/silence.mjs makes each part of Web Audio that the page
+  uses throw, from the start and partway down.
 - That the paddling buttons stay in place, and the captions fit, on screens down to 320 by 460 or
   568 by 280.
 - That the captions, the map and its table agree with what was drummed, and say which news was stale

@@ -17,6 +17,7 @@ pub fn meters_left(tab: BrowserTab) -> Int {
 pub data SilentSpeaker {}
 
 pub SilentSpeaker is Speaker {
+  fn switch_on(self) -> Speaker.switch_on { :working }
   fn play(self, _cue: Cue, _delay_seconds: F64) {}
   fn set_river_loudness(self, _loudness: F64) {}
 }

@@ -68,6 +68,15 @@ fn load_canoe() {
 pub fn push_off() {
   @stage = :river
   resume()
+  warn_if_silent()
+}
+
+action warn_if_silent() {
+  restart if running
+
+  if await Speaker.switch_on() is :no_sound and not logbook.shows_captions {
+    notices.announce("There's no sound here. Switch captions on.")
+  }
 }
 
 pub fn pause() { @is_paused = @stage == :river }

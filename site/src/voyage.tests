@@ -9,6 +9,8 @@ with test_tabs, Speaker = TimedSpeaker {}
 type TimedSpeaker { beats_at: List<Int> = [], waits: List<Int> = [], turns: Turns = Turns() }
 
 TimedSpeaker is Speaker {
+  fn switch_on(self) -> Speaker.switch_on { :working }
+
   fn play(edit self, cue: Cue, delay_seconds: F64) {
     if cue.sound is not :low_drum | :high_drum { return }
     now = Clock.now().ms()

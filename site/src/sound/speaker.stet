@@ -1,10 +1,12 @@
 // Plays cues through the browser's Web Audio. It's a port, so that tests can hear what's played.
 import browser
+import tasks
 import ./cues { Cue }
 import ./synth { Sound }
 import ./turns { Turns }
 
 pub port Speaker {
+  switch_on() within forever -> working | no_sound
   play(cue: Cue, delay_seconds: F64)
   set_river_loudness(loudness: F64)
 }
@@ -12,22 +14,49 @@ pub port Speaker {
 pub data WebSpeaker {}
 
 pub WebSpeaker is Speaker {
-  fn play(self, cue: Cue, delay_seconds: F64) {
-    if wake() is some(awake) { awake.play(cue, delay_seconds) }
+  fn switch_on(self) -> Speaker.switch_on {
+    await attempt(() => _ = wake())
+    if speaker.mixer is none { :no_sound } else { :working }
   }
 
-  fn set_river_loudness(self, loudness: F64) {
-    awake = (if loudness > 0.0 { wake() } else { speaker.mixer }) else return
-    awake.river.gain.set_target_at_time(loudness, awake.context.current_time, 0.3)
-  }
+  fn play(self, cue: Cue, delay_seconds: F64) { sound_cue(cue, delay_seconds) }
+
+  fn set_river_loudness(self, loudness: F64) { sound_river(loudness) }
 }
 
 var mixer: Mixer? = none
+var is_mixer_broken = false
 var drum_turns = Turns()
 
-// A browser allows sound only after a click or a key, so nothing is set up until it's needed.
+// All use of Web Audio goes through here. A call that the browser refuses is a panic, which would
+// otherwise end the caller too, and that may be the trip's clock.
+fn attempt(work: concurrent fn()) {
+  await tasks.isolated(() => work()) catch _ { @is_mixer_broken = @mixer is none }
+}
+
+action sound_cue(cue: Cue, delay_seconds: F64) {
+  overlap if running
+
+  await attempt(() => if wake() is some(awake) { awake.play(cue, delay_seconds) })
+}
+
+action sound_river(loudness: F64) {
+  overlap if running
+
+  await attempt(() => {
+    awake = (if loudness > 0.0 { wake() } else { @mixer }) else return
+    awake.river.gain.set_target_at_time(loudness, awake.context.current_time, 0.3)
+  })
+}
+
+// A browser allows sound only after a click or a key, so nothing is set up until it's needed. A
+// context that's refused is asked for again, but a mixer is too slow to build for each cue.
 fn wake() -> Mixer? {
-  if @mixer is none and window.supports("AudioContext") { @mixer = Mixer() }
+  if @mixer is none and not @is_mixer_broken and window.supports("AudioContext") {
+    context = AudioContext() catch _ { return none }
+    @mixer = Mixer(context)
+  }
+
   if @mixer is some(mixer) and mixer.context.state != :running { resume(mixer.context) }
   @mixer
 }
@@ -39,7 +68,7 @@ task wake_after_touch {
 
   loop {
     await Window.wait_for(["pointerup"])
-    _ = wake()
+    await attempt(() => _ = wake())
   }
 }
 
@@ -59,8 +88,7 @@ type Mixer {
   river: GainNode,
 }
 
-fn Mixer.new() -> Mixer {
-  context = AudioContext()
+fn Mixer.new(context: AudioContext) -> Mixer {
   buffers = Sound.all.map(sound => buffer_of([synth.samples(sound)], synth.sample_rate))
   output = DynamicsCompressorNode(context, threshold: -6, knee: 6)
   output.connect(context.destination)

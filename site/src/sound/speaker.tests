@@ -36,6 +36,22 @@ test "a pause silences the drums and the river, and loses no beat" with Speaker 
   expect drumming_heard() == "LHL" + "LHL" + "LHL"
 }
 
+test "the lack of sound is announced on each pushing off, and not after a pause"
+    with Speaker = SilentSpeaker {} {
+  Speaker.switch_on.answer_next(:no_sound)
+  tab = afloat()
+  expect tab.texts(css(".notice span")) == ["There's no sound here. Switch captions on."]
+  wait(3s)
+  Speaker.switch_on.answer_next(:no_sound)
+  tab.click("Pause")
+  tab.click("Paddle on")
+  expect tab.texts(css(".notice span")) == []
+  tab.click("Pause")
+  tab.click("Back to the jetty")
+  tab.click("Push off")
+  expect tab.texts(css(".notice span")) == ["There's no sound here. Switch captions on."]
+}
+
 // This needs the real speaker, since a page that's being reloaded can't reach a test's fake one.
 test "clicking about at random breaks nothing" {
   set_time_limit(180s)
