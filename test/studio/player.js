@@ -49,6 +49,19 @@ const player = { nowMs: 0 };
     await player.frame(0);
   };
 
+  // These take a KeyboardEvent's options, and give whether the page left the event to the browser.
+  const sendKey = type => async options => {
+    const event = new KeyboardEvent(type, { bubbles: true, cancelable: true, ...options });
+    const isLeftAlone = document.activeElement.dispatchEvent(event);
+    await player.frame(0);
+    return isLeftAlone;
+  };
+
+  player.keyDown = sendKey("keydown");
+  player.keyUp = sendKey("keyup");
+
+  player.pressed = () => player.texts(".control[aria-pressed=true]");
+
   player.texts = selector => [...document.querySelectorAll(selector)].map(it => it.textContent);
 
   player.metersLeft = () => parseInt(player.texts(".progress p")[0]);
