@@ -26,6 +26,9 @@ The jetty teaches each leg's phrases, and has two drums to try and a test for yo
 Tap ← or → (or A or D) for one stroke, so "rock, left, left" means two taps. Hold ↑ or W to hurry,
 and ↓ or S to wait. C switches captions, and P pauses. There are buttons for all of these.
 
+Letting a key go ends its hold, whatever else is down. A Mac doesn't tell the page of a key that's
+let go under ⌘, so letting go of ⌘ (or Meta) ends every key's hold.
+
 The Wait and Hurry buttons are also switches. A click that comes with no press of a pointer or of
 Space, such as Enter gives, switches that pace on, and another switches it off. Switching one on
 switches the other off, and outranks a hold that's already under way. Starting any hold, pausing or

@@ -5,7 +5,7 @@ import ./recital
 import ./rules/canoe { Pace }
 import ./rules/phrases { Beat }
 import ./rules/river { Side }
-import ./voyage
+import ./voyage { Control }
 
 type Action = stroke(Side) | pause | captions | tap(Beat)
 
@@ -43,14 +43,23 @@ pub fn press(event: KeyEvent) {
   key = event.key.lower_ascii()
   if voyage.is_afloat and pace_of(key) is some(pace) {
     event.prevent_default()
-    voyage.hold(key, pace)
+    voyage.hold(control_of(event), pace)
   }
 
   // The drums count in strokes, so a key that's held down is still just one.
   if @listener.press(event, @commands) is some(chosen) and not event.repeat { run(chosen) }
 }
 
-pub fn release(event: KeyEvent) { voyage.release(event.key.lower_ascii()) }
+// A Mac doesn't report a key that's let go while ⌘ is down, so none counts as held after that.
+pub fn release(event: KeyEvent) {
+  if event.key == "Meta" { voyage.release_keys() }
+  voyage.release(control_of(event))
+}
+
+// What a key types can change while it's down, but its place can't. An on-screen key has no place.
+pub fn control_of(event: KeyEvent) -> Control {
+  :key(if event.code.is_empty() { event.key.lower_ascii() } else { event.code })
+}
 
 fn run(chosen: Action) {
   match chosen {

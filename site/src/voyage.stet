@@ -20,6 +20,9 @@ const sound_lag_ms = 40.0
 
 pub type Stage = title | jetty | river | landing
 
+// A key is known by its place on the keyboard, and a pointer by the button that it's on.
+pub type Control = key(Text) | pointer(Pace)
+
 pub var stage = Stage.title
 pub var leg = Leg.dawn
 pub var trip = Trip(River(:dawn, 0))
@@ -29,7 +32,7 @@ pub var is_paused = false
 var seed = 0
 
 // Each key or button that's held down, with the pace that it asks for. The latest one wins.
-var held: List<(Text, Pace)> = []
+var held: List<(Control, Pace)> = []
 
 pub live pace = @held.last()?.1 else Pace.drift
 pub live is_afloat = @stage == :river and not @is_paused
@@ -87,12 +90,14 @@ pub fn resume() {
   @held = []
 }
 
-pub fn hold(control: Str, wanted: Pace) {
+pub fn hold(control: Control, wanted: Pace) {
   release(control)
   @held.push((control, wanted))
 }
 
-pub fn release(control: Str) { @held.retain(it => it.0 != control) }
+pub fn release(control: Control) { @held.retain(it => it.0 != control) }
+
+pub fn release_keys() { @held.retain(it => it.0 is not :key(_)) }
 
 pub fn stroke(side: Side) {
   if not @is_afloat or @trip.canoe.is_dazed() { return }

@@ -1,6 +1,7 @@
 // What's laid over the scene while the canoe is on the river.
 import icons { Icon }
 import widgets/dialog
+import ../keys
 import ../logbook
 import ../notices
 import ../rules/canoe { Pace }
@@ -72,11 +73,11 @@ view PaceButton(pace: Pace, children: view()) {
   <button
     class="control"
     aria-pressed={voyage.pace == pace}
-    on.pointerdown={voyage.hold(pace.name, pace)}
-    on.pointerup={voyage.release(pace.name)}
-    on.pointerleave={voyage.release(pace.name)}
-    on.pointercancel={voyage.release(pace.name)}
-    on.keydown.space={voyage.hold(" ", pace)}
+    on.pointerdown={voyage.hold(:pointer(pace), pace)}
+    on.pointerup={voyage.release(:pointer(pace))}
+    on.pointerleave={voyage.release(:pointer(pace))}
+    on.pointercancel={voyage.release(:pointer(pace))}
+    on.keydown.space={voyage.hold(keys.control_of(event), pace)}
     on.contextmenu={event.prevent_default()}
   >
     children()
