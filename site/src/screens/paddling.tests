@@ -59,6 +59,13 @@ test "each way of going left is one stroke to the left" {
   expect tab.is_visible("There are only reeds that way.")
 }
 
+test "a stroke counts with Shift down" {
+  tab = afloat()
+  tab.key_down("shift")
+  for _ in 0..3 { tab.press("left") }
+  expect tab.is_visible("There are only reeds that way.")
+}
+
 test "a letter or the pointer holds a pace until it's let go" {
   tab = afloat()
   pressed = css(".control[aria-pressed=true]")
