@@ -82,3 +82,86 @@ test("a key that's let go under ⌘ doesn't stick, and a pointer's hold outlasts
   }, [holds]);
   assert.deepEqual(pressed, { afterKeys: [], afterPointer: ["Wait"] });
 });
+
+const onRiver = {
+  ArrowLeft: "left", ArrowRight: "right", ArrowUp: "Hurry", ArrowDown: "Wait", " ": "Wait",
+  a: "left", d: "right", w: "Hurry", s: "Wait", p: "pause", c: "captions",
+};
+const atJetty = { f: "low", j: "high", c: "captions" };
+
+const letters = [..."abcdefghijklmnopqrstuvwxyz"];
+const usKeys = [
+  ...letters.map(key => ({ key, code: `Key${key.toUpperCase()}` })),
+  ...["Left", "Right", "Up", "Down"].map(way => ({ key: `Arrow${way}`, code: `Arrow${way}` })),
+  { key: " ", code: "Space" },
+];
+
+const withShift = press =>
+  ({ ...press, key: press.key.length === 1 ? press.key.toUpperCase() : press.key, shiftKey: true });
+
+test("each key does the same with Shift or Caps Lock as without", async () => {
+  await assertEffects(usKeys.flatMap(press =>
+    [press, withShift(press), { ...withShift(press), shiftKey: false }, { ...press, shiftKey: true }]
+      .map(it => ({ press: it, countsAs: press.key }))));
+});
+
+test("a press with Ctrl, Alt or Meta does nothing, and is left to the browser", async () => {
+  const gameKeys = usKeys.filter(press => press.key in onRiver || press.key in atJetty);
+  await assertEffects(gameKeys.flatMap(press => ["ctrlKey", "altKey", "metaKey"].flatMap(modifier =>
+    [press, withShift(press)].map(it => ({ press: { ...it, [modifier]: true } })))));
+});
+
+async function assertEffects(cases) {
+  const [effects] = await play(tryEachKey, [cases.map(it => it.press)]);
+  const faults = cases.flatMap(({ press, countsAs }, n) => {
+    const wanted = { jetty: atJetty[countsAs] ?? "", river: onRiver[countsAs] ?? "" };
+    return Object.keys(wanted).filter(place => effects[n][place] !== wanted[place])
+      .map(place => `${JSON.stringify(press)} gave "${effects[n][place]}" at the ${place}`);
+  });
+  assert.deepEqual(faults, []);
+}
+
+// Says all that each press does, at the jetty and then on the river, with the focus on Wait.
+async function tryEachKey(player, presses) {
+  delete window.AudioContext;
+  const drumming = () => document.querySelector(".heard .beats")?.ariaLabel ?? "";
+  const captions = () => document.querySelector("[aria-label=Captions]").ariaPressed;
+
+  // The middle lane is two strokes from each bank, so this finds any stroke that was made.
+  const strokeMade = async () => {
+    for (const effect of ["two left", "left", "", "right"]) {
+      await player.keyDown({ key: "ArrowLeft", code: "ArrowLeft" });
+      if (player.texts(".notice span")[0]?.includes("reeds")) return effect;
+    }
+
+    return "two right";
+  };
+
+  const effectOf = async (press, otherEffects) => {
+    const captionsBefore = captions();
+    const isLeftAlone = await player.keyDown(press);
+    const effects = [captions() !== captionsBefore && "captions", ...await otherEffects()];
+    await player.keyUp(press);
+    return effects.filter(Boolean).join() || (isLeftAlone ? "" : "taken from the browser");
+  };
+
+  const results = [];
+  for (const press of presses) {
+    await player.find("Push off");
+    const [before, mark] = [drumming(), document.querySelector(".drum i")];
+    const jetty = await effectOf(press, () => {
+      const isNew = drumming() !== before || document.querySelector(".drum i") !== mark;
+      return [isNew && drumming().split(" ").at(-1)];
+    });
+
+    await player.pushOff();
+    (await player.find("Wait")).focus();
+    const river = await effectOf(press, async () =>
+      document.querySelector("dialog") ? ["pause"] : [...player.pressed(), await strokeMade()]);
+    if (!document.querySelector("dialog")) await player.click("Pause");
+    await player.click("Back to the jetty");
+    results.push({ jetty, river });
+  }
+
+  return results;
+}
