@@ -26,6 +26,7 @@ The jetty teaches each leg's phrases, and has two drums to try and a test for yo
 Tap ← or → (or A or D) for one stroke, so "rock, left, left" means two taps. Hold ↑ or W to hurry,
 and ↓ or S to wait. C switches captions, and P pauses. There are buttons for all of these.
 
+Shift makes no difference to any key, and a press with Ctrl, Alt or Meta belongs to the browser.
 Letting a key go ends its hold, whatever else is down. A Mac doesn't tell the page of a key that's
 let go under ⌘, so letting go of ⌘ (or Meta) ends every key's hold.
 

@@ -39,7 +39,7 @@ table pace_of(key: Str) -> Pace? {
 }
 
 pub fn press(event: KeyEvent) {
-  if event.ctrl or event.meta or event.alt { return }
+  if is_for_browser(event) { return }
   key = event.key.lower_ascii()
   if voyage.is_afloat and pace_of(key) is some(pace) {
     event.prevent_default()
@@ -47,8 +47,16 @@ pub fn press(event: KeyEvent) {
   }
 
   // The drums count in strokes, so a key that's held down is still just one.
-  if @listener.press(event, @commands) is some(chosen) and not event.repeat { run(chosen) }
+  plain = KeyEvent { ..event, shift: false }
+  if @listener.press(plain, @commands) is some(chosen) and not event.repeat { run(chosen) }
 }
+
+// Space holds a pace's button down while that has the focus.
+pub fn press_on_button(event: KeyEvent, pace: Pace) {
+  if event.key == " " and not is_for_browser(event) { voyage.hold(control_of(event), pace) }
+}
+
+fn is_for_browser(event: KeyEvent) -> Bool { event.ctrl or event.meta or event.alt }
 
 // A Mac doesn't report a key that's let go while ⌘ is down, so none counts as held after that.
 pub fn release(event: KeyEvent) {
@@ -57,7 +65,7 @@ pub fn release(event: KeyEvent) {
 }
 
 // What a key types can change while it's down, but its place can't. An on-screen key has no place.
-pub fn control_of(event: KeyEvent) -> Control {
+fn control_of(event: KeyEvent) -> Control {
   :key(if event.code.is_empty() { event.key.lower_ascii() } else { event.code })
 }
 

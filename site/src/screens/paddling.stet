@@ -77,7 +77,7 @@ view PaceButton(pace: Pace, children: view()) {
     on.pointerup={voyage.release(:pointer(pace))}
     on.pointerleave={voyage.release(:pointer(pace))}
     on.pointercancel={voyage.release(:pointer(pace))}
-    on.keydown.space={voyage.hold(keys.control_of(event), pace)}
+    on.keydown={keys.press_on_button(event, pace)}
     on.contextmenu={event.prevent_default()}
   >
     children()
