@@ -111,6 +111,15 @@ test("a press with Ctrl, Alt or Meta does nothing, and is left to the browser", 
     [press, withShift(press)].map(it => ({ press: { ...it, [modifier]: true } })))));
 });
 
+test("ф and ц act as the A and W in their places, and a French a and q as themselves", async () => {
+  await assertEffects([
+    { press: { key: "ф", code: "KeyA" }, countsAs: "a" },
+    { press: { key: "ц", code: "KeyW" }, countsAs: "w" },
+    { press: { key: "a", code: "KeyQ" }, countsAs: "a" },
+    { press: { key: "q", code: "KeyA" }, countsAs: "q" },
+  ]);
+});
+
 async function assertEffects(cases) {
   const [effects] = await play(tryEachKey, [cases.map(it => it.press)]);
   const faults = cases.flatMap(({ press, countsAs }, n) => {
