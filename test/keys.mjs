@@ -120,6 +120,26 @@ test("ф and ц act as the A and W in their places, and a French a and q as them
   ]);
 });
 
+// Each layout has what its keys type, in the order of `places`, and then the letters that they
+// count as, with a dash for none. A ^ is a dead key.
+const places = [..."QWERTYUIOPASDFGHJKL;ZXCVBNM"].map(it => (it === ";" ? "Semicolon" : `Key${it}`));
+const layouts = {
+  Russian: ["йцукенгшщзфывапролджячсмить", "qwertyuiopasdfghjkl-zxcvbnm"],
+  Greek: [";ςερτυθιοπασδφγηξκλ^ζχψωβνμ", "qwertyuiopasdfghjkl-zxcvbnm"],
+  French: ["azertyuiopqsdfghjklmwxcvbn,", "azertyuiopqsdfghjklmwxcvbnm"],
+  Dvorak: ["',.pyfgcrlaoeuidhtns;qjkxbm", "qwepyfgcrlaoeuidhtnszqjkxbm"],
+  Bépo: ["béopè^vdljauie,ctsrnàyx.k'q", "bwoptyvdljauiegctsrnzyxvknq"],
+  "one of dead keys": ["^".repeat(27), "qwertyuiopasdfghjkl-zxcvbnm"],
+};
+
+test("on any layout, a key is the letter from A to Z that it types, or else its place's", async () => {
+  await assertEffects(Object.values(layouts).flatMap(([typed, counted]) =>
+    places.flatMap((code, n) => {
+      const press = { key: typed[n] === "^" ? "Dead" : typed[n], code };
+      return [press, withShift(press)].map(it => ({ press: it, countsAs: counted[n] }));
+    })));
+});
+
 async function assertEffects(cases) {
   const [effects] = await play(tryEachKey, [cases.map(it => it.press)]);
   const faults = cases.flatMap(({ press, countsAs }, n) => {

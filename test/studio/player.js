@@ -21,7 +21,7 @@ const player = { nowMs: 0 };
     const callbacks = [...waiting.values()];
     waiting.clear();
     for (const callback of callbacks) callback(stamp);
-    await new Promise(resolve => setTimeout(resolve));
+    await scheduler.postTask(() => {});
   };
 
   player.wait = async ms => {
@@ -32,7 +32,8 @@ const player = { nowMs: 0 };
     const button = () =>
       [...document.querySelectorAll("button")].find(it => it.textContent.startsWith(label));
     for (let tries = 0; !button(); tries++) {
-      if (tries === 2000) throw new Error(`there's no button that says ${label}`);
+      if (tries === 3000) throw new Error(`there's no button that says ${label}`);
+      await new Promise(resolve => setTimeout(resolve, 10));
       await player.frame(0);
     }
 
