@@ -26,9 +26,10 @@ The jetty teaches each leg's phrases, and has two drums to try and a test for yo
 Tap ← or → (or A or D) for one stroke, so "rock, left, left" means two taps. Hold ↑ or W to hurry,
 and ↓ or S to wait. C switches captions, and P pauses. There are buttons for all of these.
 
-Shift makes no difference to any key, and a press with Ctrl, Alt or Meta belongs to the browser.
-Letting a key go ends its hold, whatever else is down. A Mac doesn't tell the page of a key that's
-let go under ⌘, so letting go of ⌘ (or Meta) ends every key's hold.
+A key that types one of A to Z counts as that letter, and any other as the letter in its place on a
+US keyboard, if there is one. Shift makes no difference to any key, and a press with Ctrl, Alt or
+Meta belongs to the browser. Letting a key go ends its hold, whatever else is down. A Mac doesn't
+tell the page of a key that's let go under ⌘, so letting go of ⌘ (or Meta) ends every key's hold.
 
 The Wait and Hurry buttons are also switches. A click that comes with no press of a pointer or of
 Space, such as Enter gives, switches that pace on, and another switches it off. Switching one on

@@ -40,20 +40,27 @@ table pace_of(key: Str) -> Pace? {
 
 pub fn press(event: KeyEvent) {
   if is_for_browser(event) { return }
-  key = event.key.lower_ascii()
-  if voyage.is_afloat and pace_of(key) is some(pace) {
+  key = counts_as(event)
+  if voyage.is_afloat and pace_of(key.lower_ascii()) is some(pace) {
     event.prevent_default()
     voyage.hold(control_of(event), pace)
   }
 
   // The drums count in strokes, so a key that's held down is still just one.
-  plain = KeyEvent { ..event, shift: false }
+  plain = KeyEvent { ..event, key, shift: false }
   if @listener.press(plain, @commands) is some(chosen) and not event.repeat { run(chosen) }
 }
 
 // Space holds a pace's button down while that has the focus.
 pub fn press_on_button(event: KeyEvent, pace: Pace) {
   if event.key == " " and not is_for_browser(event) { voyage.hold(control_of(event), pace) }
+}
+
+// A key that types one of A to Z is that letter. Any other is the letter in its place on a US
+// keyboard, if there is one.
+fn counts_as(event: KeyEvent) -> Text {
+  if event.key.bytes is ['a'..='z' | 'A'..='Z'] { return event.key.lower_ascii() }
+  event.code.strip_prefix("Key")?.lower_ascii() else event.key
 }
 
 fn is_for_browser(event: KeyEvent) -> Bool { event.ctrl or event.meta or event.alt }
