@@ -102,6 +102,20 @@ test "a pause stops the river, and forgets a key that was held" {
   expect ground_covered(tab) == 8
 }
 
+test "P pauses and resumes, and holding it down counts once" {
+  tab = afloat()
+  for is_paused in [true, false] {
+    tab.key_down("p")
+    for _ in 0..3 {
+      expect tab.is_visible("The river waits") == is_paused
+      tab.key_repeat("p")
+    }
+
+    tab.key_up("p")
+    expect ground_covered(tab) == if is_paused { 0 } else { 8 }
+  }
+}
+
 test "leaving the tab pauses the river" {
   tab = afloat()
   tab.hide()
