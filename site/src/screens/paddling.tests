@@ -116,6 +116,36 @@ test "P pauses and resumes, and holding it down counts once" {
   }
 }
 
+test "any way of resuming undoes any way of pausing, wherever the focus is" {
+  tab = afloat()
+  tab.focus(each("Left", "Hurry"))
+  match each(0..3) {
+    0 => tab.press("p")
+    1 => tab.click("Pause")
+    else => {
+      tab.hide()
+      tab.show()
+    }
+  }
+
+  // None of the other keys works meanwhile.
+  for key in ["a", "a", "a", "c", "w"] { tab.press(key) }
+  expect tab.is_visible("The river waits")
+  match each(0..5) {
+    0 => tab.press("p")
+    1 => tab.press_in("Back to the jetty", "shift+p")
+    2 => {
+      tab.click(css("dialog h2"))
+      tab.press("p")
+    }
+    3 => tab.press("escape")
+    else => tab.click("Paddle on")
+  }
+
+  wait(2s)
+  expect tab.count(css("dialog, .captions, .notice span")) == 0 and meters_left(tab) == 234
+}
+
 test "leaving the tab pauses the river" {
   tab = afloat()
   tab.hide()
