@@ -24,7 +24,7 @@ The jetty teaches each leg's phrases, and has two drums to try and a test for yo
 | clear | low high low | wait | high low low low |
 
 Tap ← or → (or A or D) for one stroke, so "rock, left, left" means two taps. Hold ↑ or W to hurry,
-and ↓ or S to wait. C switches captions, and P pauses. There are buttons for all of these.
+and ↓ or S to wait. C switches captions, and P pauses or resumes. There are buttons for all of these.
 
 A key that types one of A to Z counts as that letter, and any other as the letter in its place on a
 US keyboard, if there is one. Shift makes no difference to any key, and a press with Ctrl, Alt or

@@ -7,7 +7,7 @@ import ./rules/phrases { Beat }
 import ./rules/river { Side }
 import ./voyage { Control }
 
-type Action = stroke(Side) | pause | captions | tap(Beat)
+type Action = stroke(Side) | pause | resume | captions | tap(Beat)
 
 const river_commands: List<Command<Action>> = [
   Command { id: :stroke(:left), label: "Stroke left", keys: "left" },
@@ -16,6 +16,10 @@ const river_commands: List<Command<Action>> = [
   Command { id: :stroke(:right), label: "Stroke right", keys: "d" },
   Command { id: :pause, label: "Pause", keys: "p" },
   Command { id: :captions, label: "Captions", keys: "c" },
+]
+
+const paused_commands: List<Command<Action>> = [
+  Command { id: :resume, label: "Paddle on", keys: "p" },
 ]
 
 const jetty_commands: List<Command<Action>> = [
@@ -28,7 +32,7 @@ var listener = shortcuts.Listener()
 
 live commands: List<Command<Action>> = match voyage.stage {
   :jetty => jetty_commands
-  :river if voyage.is_afloat => river_commands
+  :river => if voyage.is_paused { paused_commands } else { river_commands }
   else => []
 }
 
@@ -80,6 +84,7 @@ fn run(chosen: Action) {
   match chosen {
     :stroke(side) => voyage.stroke(side)
     :pause => voyage.pause()
+    :resume => voyage.resume()
     :captions => logbook.toggle_captions()
     :tap(beat) => recital.tap(beat)
   }

@@ -84,8 +84,9 @@ view PaceButton(pace: Pace, children: view()) {
   </button>
 }
 
+// A key that's pressed in a dialog never reaches the page's own handler.
 view Paused() {
-  <dialog.Dialog aria-label="Paused" on.close={voyage.resume()}>
+  <dialog.Dialog aria-label="Paused" on.close={voyage.resume()} on.keydown={keys.press(event)}>
     <h2>"The river waits"</h2>
     <p>"Tap left or right for one stroke. Hold up to hurry, or down to wait."</p>
     <footer class="choices">

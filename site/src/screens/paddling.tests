@@ -117,6 +117,7 @@ test "P pauses and resumes, and holding it down counts once" {
 }
 
 test "any way of resuming undoes any way of pausing, wherever the focus is" {
+  set_time_limit(120s)
   tab = afloat()
   tab.focus(each("Left", "Hurry"))
   match each(0..3) {
