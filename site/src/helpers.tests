@@ -1,4 +1,5 @@
 import test_tabs { BrowserTab, css, open_tab, wait }
+import ./rules/legs { Leg }
 import ./sound/cues { Cue }
 import ./sound/speaker { Speaker }
 
@@ -44,5 +45,14 @@ pub fn landed() -> BrowserTab {
   wait(5500ms)
   tab.press("right")
   wait(65s)
+  tab
+}
+
+// This paddler never steers. River 5 of the night leg then has 29 messages.
+pub fn drifted_down(leg: Leg) -> BrowserTab {
+  tab = open_tab("/?leg={leg.name}&river=5")
+  tab.set_frame_rate(4)
+  tab.click("Push off")
+  while tab.count(css(".map")) == 0 { wait(10s) }
   tab
 }

@@ -1,5 +1,5 @@
-import test_tabs { BrowserTab, css, wait }
-import ../helpers { SilentSpeaker, drumming_heard, in_letters, landed }
+import test_tabs { BoundingBox, BrowserTab, css, wait }
+import ../helpers { SilentSpeaker, drifted_down, drumming_heard, in_letters, landed }
 import ../map/chart { midstream }
 import ../sound/speaker { Speaker }
 
@@ -106,4 +106,20 @@ test "a message is played back in the lookouts' rhythm, with a rest after each p
     expect drumming_heard()[before..] == so_far
     wait(200ms)
   }
+}
+
+fn with_margin(box: BoundingBox, pixels: F64) -> BoundingBox {
+  BoundingBox {
+    x: box.x - pixels,
+    y: box.y - pixels,
+    width: box.width + 2.0 * pixels,
+    height: box.height + 2.0 * pixels,
+  }
+}
+
+test "Birri is well clear of the right bank's name" {
+  set_time_limit(300s)
+  tab = drifted_down(:night)
+  bank = with_margin(tab.bounding_box(css(".bank-name", text: "right bank")), 20.0)
+  expect not bank.overlaps(tab.bounding_box(css(".drummer text", text: "Birri")))
 }
