@@ -117,9 +117,22 @@ fn with_margin(box: BoundingBox, pixels: F64) -> BoundingBox {
   }
 }
 
-test "Birri is well clear of the right bank's name" {
+// A leg's drums stand in the same places on every river. At night, Birri is the first village.
+test "on each leg's map, a bank's name is on its own side, and well clear of all else" {
   set_time_limit(300s)
-  tab = drifted_down(:night)
-  bank = with_margin(tab.bounding_box(css(".bank-name", text: "right bank")), 20.0)
-  expect not bank.overlaps(tab.bounding_box(css(".drummer text", text: "Birri")))
+  leg = each(Leg.night, :dawn, :noon, :dusk)
+  tab = drifted_down(leg)
+  if leg == :night { expect tab.texts(css(".drummer text"))[0] == "Birri" }
+  for part in tab.bounding_boxes(css(".drummer, .message circle, .message .said")) {
+    for name in tab.bounding_boxes(css(".bank-name")) {
+      expect not with_margin(name, 20.0).overlaps(part)
+    }
+  }
+
+  map = tab.bounding_box(css(".map"))
+  water = tab.bounding_box(css(".map .water"))
+  left = tab.bounding_box(css(".bank-name", text: "left bank"))
+  right = tab.bounding_box(css(".bank-name", text: "right bank"))
+  expect map.y < left.y < water.y
+  expect water.y + water.height < right.y < map.y + map.height - right.height
 }
