@@ -38,7 +38,7 @@ view Banks() {
   <path class="water" d={streamline(0.0)} stroke-width={2.0 * half_width}/>
   for offset in [-33, -11, 11, 33] { <path class="flow-line" d={streamline(F64(offset))}/> }
   <text class="bank-name" x="14" y="24">"left bank"</text>
-  <text class="bank-name" x="14" y="280">"right bank"</text>
+  <text class="bank-name" x="14" y="374">"right bank"</text>
 }
 
 view CurrentMark(chart: Chart, current: Current) {

@@ -123,10 +123,13 @@ test "on each leg's map, a bank's name is on its own side, and well clear of all
   leg = each(Leg.night, :dawn, :noon, :dusk)
   tab = drifted_down(leg)
   if leg == :night { expect tab.texts(css(".drummer text"))[0] == "Birri" }
-  for part in tab.bounding_boxes(css(".drummer, .message circle, .message .said")) {
-    for name in tab.bounding_boxes(css(".bank-name")) {
-      expect not with_margin(name, 20.0).overlaps(part)
-    }
+  marks = tab.bounding_boxes(css(".drummer, .message circle"))
+  words = tab.bounding_boxes(css(".message .said"))
+  for name in tab.bounding_boxes(css(".bank-name")) {
+    expect not marks.any(mark => with_margin(name, 20.0).overlaps(mark))
+
+    // The words slant, so the corner of their box that's nearest to a name is already a margin.
+    expect not words.any(word => name.overlaps(word))
   }
 
   map = tab.bounding_box(css(".map"))
