@@ -56,3 +56,18 @@ pub fn drifted_down(leg: Leg) -> BrowserTab {
   while tab.count(css(".map")) == 0 { wait(10s) }
   tab
 }
+
+// The beats that are drawn in an element, such as "HLH LL". A space is a gap at least a beat wide,
+// and a ? is one that's neither that nor under a third of it.
+pub fn beats_drawn(tab: BrowserTab, selector: Str) -> Text {
+  letters = in_letters(tab.name_of(css("{selector} .beats")))
+  boxes = tab.bounding_boxes(css("{selector} .beats i"))
+  var drawn = ""
+  for n, box in boxes {
+    gap = if n == 0 { 0.0 } else { box.x - boxes[n - 1].x - boxes[n - 1].width }
+    if gap > box.width / 3.0 { drawn.add(if gap >= box.width { " " } else { "?" }) }
+    drawn.add(letters[n..n + 1])
+  }
+
+  drawn
+}

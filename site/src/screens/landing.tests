@@ -1,5 +1,5 @@
 import test_tabs { BoundingBox, BrowserTab, css, wait }
-import ../helpers { SilentSpeaker, drifted_down, drumming_heard, in_letters, landed }
+import ../helpers { SilentSpeaker, beats_drawn, drifted_down, drumming_heard, in_letters, landed }
 import ../map/chart { midstream }
 import ../sound/speaker { Speaker }
 
@@ -138,4 +138,11 @@ test "on each leg's map, a bank's name is on its own side, and well clear of all
   right = tab.bounding_box(css(".bank-name", text: "right bank"))
   expect map.y < left.y < water.y
   expect water.y + water.height < right.y < map.y + map.height - right.height
+}
+
+test "the night's map opens on message 5, with a gap between its phrases" {
+  set_time_limit(300s)
+  tab = drifted_down(:night)
+  expect tab.texts(css(".story h2")) == ["Message 5 of 29"]
+  expect beats_drawn(tab, ".story") == "HLH LL"
 }
