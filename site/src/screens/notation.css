@@ -8,6 +8,7 @@
 }
 
 i { width: .72em; height: .72em; border-radius: 50%; }
+.rest { width: .72em; }
 .high { border-radius: 0; background: var(--high); clip-path: polygon(50% 0, 100% 92%, 0 92%); }
 .low { align-self: end; background: var(--low); }
 .faint { align-self: center; background: currentColor; opacity: .35; filter: blur(2px); }
