@@ -140,9 +140,27 @@ test "on each leg's map, a bank's name is on its own side, and well clear of all
   expect water.y + water.height < right.y < map.y + map.height - right.height
 }
 
-test "the night's map opens on message 5, with a gap between its phrases" {
+// The chosen message's number, if all of its row shows in the table's box, below the headings.
+fn chosen_row_in_view(tab: BrowserTab) -> Int? {
+  chosen = css("tbody tr:has([aria-current])")
+  text = try tab.texts(chosen).first()
+  row = tab.bounding_box(chosen)
+  box = tab.bounding_box(css(".messages"))
+  heading = tab.bounding_boxes(css(".messages th"))[0]
+
+  // A box scrolls by whole pixels.
+  is_in_view =
+    row.y > heading.y + heading.height - 1.0 and row.y + row.height < box.y + box.height + 1.0
+  if is_in_view { text.cut(' ').0.to_int() } else { none }
+}
+
+test "the night's map opens on message 5, with a gap between its phrases and its row in view" {
   set_time_limit(300s)
   tab = drifted_down(:night)
   expect tab.texts(css(".story h2")) == ["Message 5 of 29"]
   expect beats_drawn(tab, ".story") == "HLH LL"
+  expect chosen_row_in_view(tab) == 5
+  tab.click(css(".message .count", text: "29"))
+  wait(500ms)
+  expect chosen_row_in_view(tab) == 29
 }
