@@ -164,3 +164,40 @@ test "the night's map opens on message 5, with a gap between its phrases and its
   wait(500ms)
   expect chosen_row_in_view(tab) == 29
 }
+
+test "however a message is chosen or the table sorted, its row shows and the page stays still" {
+  set_time_limit(400s)
+  tab = drifted_down(:night)
+  for (width, height) in [(1280, 800), (1000, 500), (390, 664)] {
+    tab.resize(width, height)
+    for order in ["No.", "Age", "Age", "From"] {
+      tab.click(css("th button", text: order))
+      wait(500ms)
+      expect chosen_row_in_view(tab) is not none
+      tab.scroll_by(css(".messages"), 0.0, 300.0)
+
+      // These clicks don't scroll to their targets. On the smaller screens, the table is then below
+      // the window. The same message is chosen twice, with the table scrolled away in between.
+      for (target, number) in [
+        ("29", 29), ("Later message", 1), ("Earlier message", 29), ("14", 14),
+      ] {
+        expect choose_without_moving(tab, target) == number
+      }
+
+      tab.scroll_by(css(".messages"), 0.0, if order == "Age" { 900.0 } else { -900.0 })
+      expect choose_without_moving(tab, "14") == 14
+    }
+  }
+}
+
+fn choose_without_moving(tab: BrowserTab, label: Str) -> Int? {
+  tab.focus("All legs")
+  before = tab.bounding_box(css("h1"))
+  tab.fire_event(
+    if label.to_int() is none { label } else { css(".message .count", text: label) },
+    "click",
+  )
+  wait(500ms)
+  expect tab.bounding_box(css("h1")) == before
+  chosen_row_in_view(tab)
+}
