@@ -49,7 +49,8 @@ river, so a link gives a friend the same one. The browser remembers your best tr
 pots and then by time.
 
 At the landing, news is late if you had reached its hazard when it arrived. Otherwise it's stale if
-a lookout would by then have said something else, as when a hippo has waded off.
+a lookout would by then have said something else, as when a hippo has waded off. Choosing a message,
+or sorting the table, brings the chosen row into view, and never scrolls the page.
 
 ## Its limits
 

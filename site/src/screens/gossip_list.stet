@@ -1,4 +1,5 @@
 // Every message of the trip in a table, beside the story of the one that's chosen.
+import browser
 import fields
 import icons { Icon }
 import extra/data_table { column }
@@ -25,7 +26,7 @@ fn entries(trip: Trip) -> List<Entry> {
   })
 }
 
-pub view GossipList(trip: Trip, chosen: Int, on.choose: Int) {
+pub view GossipList(trip: Trip, chosen: Int, times_chosen: Int, on.choose: Int) {
   live columns = [
     column("number", "No.", width: 72),
     column("said", "Message", width: 160),
@@ -35,6 +36,13 @@ pub view GossipList(trip: Trip, chosen: Int, on.choose: Int) {
     column("verdict", "On arrival", width: 130),
   ]
   live table = data_table.table(entries(trip), entry => "{entry.number}", @columns, is_paged: false)
+
+  task keep_chosen_in_view {
+    restart on times_chosen, @table.sorts
+
+    await next_draw()
+    if @table.positions.find(chosen) is some(place) { reveal_row(place) }
+  }
 
   <div class="gossip">
     if trip.gossip.delivered.get(chosen) is some(delivery) {
@@ -50,6 +58,7 @@ pub view GossipList(trip: Trip, chosen: Int, on.choose: Int) {
       table={@table}
       label="All the gossip"
       empty="You never held a line long enough to be talked about."
+      id="messages"
       class="messages"
       cards={false}
     >
@@ -70,6 +79,17 @@ pub view GossipList(trip: Trip, chosen: Int, on.choose: Int) {
       }
     </data_table.Table>
   </div>
+}
+
+// Scrolls the table just far enough to show a row below its headings. `Window.reveal_row` would
+// scroll the page too. The row may not be drawn yet, but they're all the same height.
+fn reveal_row(place: Int) {
+  box = document.element("div#messages")
+  headings = box.query_selector("thead")?.get_bounding_client_rect().height else return
+  row = box.query_selector("tr:has(.row-link)")?.get_bounding_client_rect().height else return
+  at_top = row * F64(place)
+  at_bottom = at_top + headings + row - F64(box.client_height)
+  box.scroll_top = min(at_top, max(at_bottom, box.scroll_top))
 }
 
 view Story(trip: Trip, delivery: Delivery, index: Int, count: Int, on.choose: Int) {

@@ -20,6 +20,14 @@ pub view Landing(leg: Leg, trip: Trip) {
   // News that went wrong makes the best story, so the map opens on the first of that.
   var chosen: Int = trip.gossip.delivered.find_where(news => trip.verdict_on(news) != :good) else 0
 
+  // Choosing the same message again brings its row back, if the table has been scrolled.
+  var times_chosen = 0
+
+  fn choose(index: Int) {
+    @chosen = index
+    @times_chosen += 1
+  }
+
   <article class="sheet">
     <header>
       <div>
@@ -34,9 +42,14 @@ pub view Landing(leg: Leg, trip: Trip) {
         <button class="primary" on.click={voyage.choose(next)}>"On to {next.title}"</button>
       }
     </header>
-    <TripMap trip={trip} chosen={@chosen} on.choose={@chosen = value}/>
+    <TripMap trip={trip} chosen={@chosen} on.choose={choose(value)}/>
     <Legend/>
-    <GossipList trip={trip} chosen={@chosen} on.choose={@chosen = value}/>
+    <GossipList
+      trip={trip}
+      chosen={@chosen}
+      times_chosen={@times_chosen}
+      on.choose={choose(value)}
+    />
   </article>
 }
 
