@@ -3,9 +3,10 @@ import widgets/shortcuts { Command }
 import ./logbook
 import ./recital
 import ./rules/canoe { Pace }
+import ./rules/controls { Control }
 import ./rules/phrases { Beat }
 import ./rules/river { Side }
-import ./voyage { Control }
+import ./voyage
 
 type Action = stroke(Side) | pause | resume | captions | tap(Beat)
 

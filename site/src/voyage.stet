@@ -3,6 +3,7 @@ import router
 import ./logbook
 import ./notices
 import ./rules/canoe { Pace, tick_ms }
+import ./rules/controls { Control, Controls }
 import ./rules/legs { Leg }
 import ./rules/river { River, Side }
 import ./rules/score { Score }
@@ -20,9 +21,6 @@ const sound_lag_ms = 40.0
 
 pub type Stage = title | jetty | river | landing
 
-// A key is known by its place on the keyboard, and a pointer by the button that it's on.
-pub type Control = key(Text) | pointer(Pace)
-
 pub var stage = Stage.title
 pub var leg = Leg.dawn
 pub var trip = Trip(River(:dawn, 0))
@@ -30,11 +28,9 @@ pub var camera = Camera {}
 pub var last_stroke: Stroke? = none
 pub var is_paused = false
 var seed = 0
+var controls = Controls()
 
-// Each key or button that's held down, with the pace that it asks for. The latest one wins.
-var held: List<(Control, Pace)> = []
-
-pub live pace = @held.last()?.1 else Pace.drift
+pub live pace = @controls.pace()
 pub live is_afloat = @stage == :river and not @is_paused
 
 // The address names the river, so that a link to it gives a friend the same rocks.
@@ -82,22 +78,21 @@ action warn_if_silent() {
   }
 }
 
-pub fn pause() { @is_paused = @stage == :river }
-
-// A key that was let go during the pause was never reported, so nothing counts as held.
-pub fn resume() {
-  @is_paused = false
-  @held = []
+// A key that's let go during the pause may never be reported, so nothing counts as held.
+pub fn pause() {
+  @is_paused = @stage == :river
+  @controls = Controls()
 }
 
-pub fn hold(control: Control, wanted: Pace) {
-  release(control)
-  @held.push((control, wanted))
-}
+pub fn resume() { @is_paused = false }
 
-pub fn release(control: Control) { @held.retain(it => it.0 != control) }
+pub fn hold(control: Control, wanted: Pace) { @controls.hold(control, wanted) }
 
-pub fn release_keys() { @held.retain(it => it.0 is not :key(_)) }
+pub fn release(control: Control) { @controls.release(control) }
+
+pub fn release_keys() { @controls.release_keys() }
+
+pub fn switch(wanted: Pace) { @controls.switch(wanted) }
 
 pub fn stroke(side: Side) {
   if not @is_afloat or @trip.canoe.is_dazed() { return }
@@ -173,5 +168,6 @@ task flow {
 fn land() {
   logbook.record(@leg, Score { pots: @trip.pots(), seconds: @trip.seconds() })
   Speaker.play(Cue { sound: :welcome, loudness: 0.35, remoteness: 0.2 }, 0.0)
+  @controls = Controls()
   @stage = :landing
 }

@@ -13,8 +13,24 @@ import ../wording { clock }
 import ./captions { Captions, CaptionsButton }
 import ./notation { Beats }
 
+// Letting go of a pointer or of Space usually makes a click, which mustn't switch a pace. A click's
+// count doesn't tell those apart, since Space gives none and a screen reader may give one.
+action expect_click() {
+  restart if running
+
+  await sleep(500ms)
+}
+
+// A phone may give a button the click of a finger that only came near, so any pointer counts.
 pub view Paddling() {
-  <div class="paddling" tabindex="-1" autofocus>
+  <div
+    class="paddling"
+    tabindex="-1"
+    autofocus
+    on.pointerup={if event.button == 0 { expect_click() }}
+    on.keydown={if event.key == "Enter" { expect_click.stop() }}
+    on.click={expect_click.stop()}
+  >
     <header>
       <Progress/>
       <CaptionsButton/>
@@ -78,6 +94,8 @@ view PaceButton(pace: Pace, children: view()) {
     on.pointerleave={voyage.release(:pointer(pace))}
     on.pointercancel={voyage.release(:pointer(pace))}
     on.keydown={keys.press_on_button(event, pace)}
+    on.keyup={if event.key == " " or event.code == "Space" { expect_click() }}
+    on.click={if not expect_click.running { voyage.switch(pace) }}
     on.contextmenu={event.prevent_default()}
   >
     children()

@@ -12,6 +12,8 @@ fn ground_covered(tab: BrowserTab) -> Int {
   before - meters_left(tab)
 }
 
+fn pressed(tab: BrowserTab) -> List<Text> { tab.texts(css(".control[aria-pressed=true]")) }
+
 test "the header counts down the distance and the pots" {
   tab = afloat()
   expect tab.texts(css(".progress p")) == ["240 m to go · 5 pots · 0:00"]
@@ -68,17 +70,16 @@ test "a stroke counts with Shift down" {
 
 test "a letter or the pointer holds a pace until it's let go" {
   tab = afloat()
-  pressed = css(".control[aria-pressed=true]")
   for (key, button) in [("w", "Hurry"), ("s", "Wait")] {
     tab.key_down(key)
-    expect tab.texts(pressed) == [button]
+    expect pressed(tab) == [button]
     tab.key_up(key)
-    expect tab.texts(pressed) == []
+    expect pressed(tab) == []
     tab.hover(button)
     tab.pointer_down()
-    expect tab.texts(pressed) == [button]
+    expect pressed(tab) == [button]
     tab.pointer_up()
-    expect tab.texts(pressed) == []
+    expect pressed(tab) == []
   }
 }
 
@@ -91,6 +92,52 @@ test "hurrying and waiting last while they're held, and the later one wins" {
   tab.key_up("down")
   tab.key_up("up")
   expect ground_covered(tab) == 8
+}
+
+test "Enter switches a pace on, the other off, and the same one off again" {
+  tab = afloat()
+  tab.press_in("Hurry", "enter")
+  expect pressed(tab) == ["Hurry"] and ground_covered(tab) == 13
+  tab.press_in("Wait", "enter")
+  expect pressed(tab) == ["Wait"] and ground_covered(tab) <= 1
+  tab.press_in("Wait", "enter")
+  expect pressed(tab) == [] and ground_covered(tab) == 8
+}
+
+test "a hold or a pause switches a pace off" {
+  tab = afloat()
+  tab.press_in("Hurry", "enter")
+  for key in each("down", "up", "p", "p p").split(' ') { tab.press(key) }
+  expect pressed(tab) == []
+}
+
+test "letting go of Wait switches nothing on, however it was held and for however long" {
+  tab = afloat()
+  tab.press_in("Hurry", "enter")
+  way = each(0..3)
+  match way {
+    0 => {
+      tab.focus("Wait")
+      tab.key_down("space")
+    }
+    1 => {
+      tab.hover("Wait")
+      tab.pointer_down()
+    }
+    else => tab.finger_down("Wait", 30.0, 30.0)
+  }
+
+  wait(each(0s, 2s))
+  expect pressed(tab) == ["Wait"]
+  match way {
+    0 => tab.key_up("space")
+    1 => tab.pointer_up()
+    else => tab.finger_up()
+  }
+
+  expect pressed(tab) == []
+  tab.press_in("Wait", "enter")
+  expect pressed(tab) == ["Wait"]
 }
 
 test "a pause stops the river, and forgets a key that was held" {
