@@ -83,6 +83,28 @@ test("a key that's let go under ⌘ doesn't stick, and a pointer's hold outlasts
   assert.deepEqual(pressed, { afterKeys: [], afterPointer: ["Wait"] });
 });
 
+// Screen readers differ in whether they imitate a press, and in the count that their click has.
+test("a bare click is a switch, and one that ends a press is only a hold", async () => {
+  const cases = [0, 1].flatMap(detail => [null, "Hurry", "Left"].map(pressOn => ({ detail, pressOn })));
+  const results = await play(async (player, { detail, pressOn }) => {
+    const send = async (label, type) => {
+      (await player.find(label)).dispatchEvent(new PointerEvent(type, { bubbles: true, detail }));
+    };
+
+    await player.pushOff();
+    const pressed = [];
+    for (const _ of [1, 2]) {
+      if (pressOn) for (const type of ["pointerdown", "pointerup"]) await send(pressOn, type);
+      await send("Hurry", "click");
+      await player.frame(0);
+      pressed.push(player.pressed().join());
+    }
+
+    return pressed;
+  }, cases);
+  assert.deepEqual(results, cases.map(({ pressOn }) => (pressOn ? ["", ""] : ["Hurry", ""])));
+});
+
 const onRiver = {
   ArrowLeft: "left", ArrowRight: "right", ArrowUp: "Hurry", ArrowDown: "Wait", " ": "Wait",
   a: "left", d: "right", w: "Hurry", s: "Wait", p: "pause", c: "captions",

@@ -1,3 +1,4 @@
+import random
 import test_tabs { BrowserTab, becomes_true, css, open_tab, wait }
 import ../helpers { SilentSpeaker, afloat, meters_left }
 import ../sound/speaker { Speaker }
@@ -138,6 +139,67 @@ test "letting go of Wait switches nothing on, however it was held and for howeve
   expect pressed(tab) == []
   tab.press_in("Wait", "enter")
   expect pressed(tab) == ["Wait"]
+}
+
+test "a pace that's switched on doesn't outlast the landing" {
+  set_time_limit(120s)
+  tab = afloat()
+  tab.set_frame_rate(4)
+  tab.press_in("Hurry", "enter")
+  wait(50s)
+  tab.click("On to Crocodile Bend")
+  tab.click("Push off")
+  expect pressed(tab) == [] and ground_covered(tab) == 8
+}
+
+test "an Enter that's held down switches once, and not at all if it began in the pause" {
+  tab = afloat()
+  tab.focus("Hurry")
+  tab.key_down("enter")
+  tab.key_repeat("enter")
+  tab.key_up("enter")
+  expect pressed(tab) == ["Hurry"]
+  tab.press("p")
+  tab.key_down("enter")
+  tab.key_repeat("enter")
+  expect tab.is_focused("Hurry") and pressed(tab) == []
+}
+
+// `down` has what's physically down, and `holds` those of them that count, with their buttons.
+test "in any mix of keys, the mouse, clicks and pauses, what's pressed is what was asked for" {
+  set_time_limit(180s)
+  tab = afloat()
+  tab.set_frame_rate(4)
+  var rng = random.new(0)
+  var down = List<Text>(), holds = List<(Text, Text)>(), switched: Text? = none
+  for _ in 0..200 {
+    button: Text = if rng.chance(0.5) { "Wait" } else { "Hurry" }
+    control: Text = ["space", "mouse", if button == "Wait" { "s" } else { "up" }][rng.below(3)]
+    step = rng.below(10)
+    if step < 6 and down.has(control) {
+      if control == "mouse" { tab.pointer_up() } else { tab.key_up(control) }
+      down.retain(it => it != control)
+      holds.retain(it => it.0 != control)
+
+      // A bare click that came at once would be taken for this one's.
+      if rng.chance(0.5) { wait(600ms) } else { tab.press_in("Captions", "enter") }
+    } else if step < 3 {
+      if control == "mouse" { tab.hover(button) } else { tab.focus(button) }
+      if control == "mouse" { tab.pointer_down() } else { tab.key_down(control) }
+      down.push(control)
+      holds.push((control, button))
+      switched = none
+    } else if 6 <= step < 9 {
+      if rng.chance(0.5) { tab.press_in(button, "enter") } else { tab.fire_event(button, "click") }
+      switched = if switched == button { none } else { button }
+    } else if step == 9 {
+      for _ in 0..2 { tab.press("p") }
+      holds = []
+      switched = none
+    }
+
+    expect pressed(tab).join("") == (switched else holds.last()?.1 else "")
+  }
 }
 
 test "a pause stops the river, and forgets a key that was held" {
