@@ -4,13 +4,14 @@ import { play } from "../studio/studio.mjs";
 
 export const sampleRate = 48000;
 
-export async function record({ touches = [], frameLengths = [], stalls = [0], paddlingMs = 0 }) {
-  const [bytes] = await play(scene, [{ touches, frameLengths, stalls, paddlingMs, sampleRate }]);
+export async function record({ river, ...options }) {
+  const usual = { touches: [], frameLengths: [], stalls: [0], paddlingMs: 0, isHurrying: false };
+  const [bytes] = await play(scene, [{ ...usual, ...options, sampleRate }], river);
   const samples = new Float32Array(bytes);
   return { left: samples.slice(0, samples.length / 2), right: samples.slice(samples.length / 2) };
 }
 
-async function scene(player, { touches, frameLengths, stalls, paddlingMs, sampleRate }) {
+async function scene(player, { touches, frameLengths, stalls, paddlingMs, isHurrying, sampleRate }) {
   const pausedMs = 3000;
 
   let context;
@@ -54,6 +55,7 @@ async function scene(player, { touches, frameLengths, stalls, paddlingMs, sample
     await player.find("Push off");
     isSoundAllowed = true;
     await player.pushOff();
+    if (isHurrying) await player.keyDown({ key: "ArrowUp", code: "ArrowUp" });
     for (let n = 0; player.nowMs < paddlingMs; n++) {
       await player.frame(frameLengths[n % frameLengths.length], stalls[n % stalls.length]);
     }

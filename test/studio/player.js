@@ -14,6 +14,26 @@ const player = { nowMs: 0 };
     return requests;
   };
 
+  // The page's timers, such as for birds and paddling, go by the scene's clock too.
+  const timers = new Map();
+  const { setTimeout, clearTimeout } = window;
+  performance.now = () => player.nowMs;
+  window.clearTimeout = timer => timers.delete(timer) || clearTimeout(timer);
+  window.setTimeout = (callback, ms = 0) => {
+    if (ms === 0) return setTimeout(callback);
+    timers.set(-++requests, { callback, dueMs: player.nowMs + ms });
+    return -requests;
+  };
+
+  // The birds sing at the same times in every run.
+  let seed = 1;
+  Math.random = () => (seed = (seed * 16807) % 2147483647) / 2147483647;
+  crypto.getRandomValues = numbers => {
+    const bytes = new Uint8Array(numbers.buffer, numbers.byteOffset, numbers.byteLength);
+    bytes.set(bytes.map(() => 256 * Math.random()));
+    return numbers;
+  };
+
   // A frame is stamped when it falls due. If the browser is busy, the page hears of it only later.
   player.frame = async (ms, stallMs = 0) => {
     const stamp = player.nowMs + ms;
@@ -21,6 +41,10 @@ const player = { nowMs: 0 };
     const callbacks = [...waiting.values()];
     waiting.clear();
     for (const callback of callbacks) callback(stamp);
+    for (const [timer, { callback, dueMs }] of [...timers]) {
+      if (dueMs <= player.nowMs && timers.delete(timer)) callback();
+    }
+
     await scheduler.postTask(() => {});
   };
 
