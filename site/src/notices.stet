@@ -13,7 +13,7 @@ pub action announce(text: Text) {
 
 pub fn announce_event(event: Event) {
   match event {
-    :drumbeat(_) => {}
+    :drumbeat(_, _) => {}
     :mishap(:rock(_)) => announce("Crunch. You hit a rock.")
     :mishap(:crocodile) => announce("Too slow. The crocodile bites the hull.")
     :mishap(:hippo) => announce("You barge into the hippo, and she barges back.")

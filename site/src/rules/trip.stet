@@ -14,11 +14,21 @@ const speed_that_calms_a_hippo = 30
 const hippo_patience_ticks = 2500 / tick_ms
 const ticks_between_waypoints = 5
 
-// What there was to hear or feel in a tick.
-pub type Event = drumbeat(Drumbeat) | mishap(Danger) | swept(Side) | crocodile_missed | hippo_left
+// What there was to hear or feel in a tick. The lookout's call comes as part of a beat, so that the
+// two can't drift apart.
+pub type Event =
+  | drumbeat(played: Drumbeat, has_call: Bool)
+  | mishap(Danger)
+  | swept(Side)
+  | crocodile_missed
+  | hippo_left
 
 spec fn drumbeats(events: [Event]) -> [Drumbeat] {
-  events.flat_map(event => if event is :drumbeat(beat) { [beat] } else { [] })
+  events.flat_map(event => if event is :drumbeat(beat, _) { [beat] } else { [] })
+}
+
+spec fn beats_with_calls(events: [Event]) -> [Drumbeat] {
+  events.flat_map(event => if event is :drumbeat(beat, true) { [beat] } else { [] })
 }
 
 pub data Waypoint { along: Int, across: Int }
@@ -116,6 +126,14 @@ pub fn Trip.tick(edit self, pace: Pace) -> List<Event> {
     }
   }
 
+  // A message begins with one beat, which has the lookout's call. No other beat has one.
+  claim if old @gossip.in_the_air is none and @gossip.in_the_air is some(message) {
+    beats_with_calls(result) == [Drumbeat { drum: message.drum(), beat: message.relay.sent[0] }]
+      and message.relay.played() == beats_with_calls(result)
+  } else {
+    beats_with_calls(result) == []
+  }
+
   // The next lookout downstream speaks only when she may, and always does then if there's danger.
   claim if not old @has_landed() and old @gossip.in_the_air is none {
     may_speak = (old @gossip).is_due(@ticks) and @can_be_reported()
@@ -166,10 +184,14 @@ pub fn Trip.tick(edit self, pace: Pace) -> List<Event> {
   if @has_landed() { return [] }
   var events = @paddle(pace)
   now = @sighting()
+  was_quiet = @gossip.in_the_air is none
 
   // Halfway through a stroke, it wouldn't be clear which lane her advice counts from.
   if not @canoe.is_crossing() { @gossip.spot(@river, now, @ticks) }
-  if @gossip.play(@river, now, @ticks) is some(drumbeat) { events.push(:drumbeat(drumbeat)) }
+  if @gossip.play(@river, now, @ticks) is some(drumbeat) {
+    events.push(:drumbeat(drumbeat, has_call: was_quiet))
+  }
+
   events
 }
 

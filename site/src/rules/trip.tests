@@ -90,6 +90,17 @@ test "a current carries the canoe one lane over" {
   expect trip.canoe.position().lane == 3 and trip.pots() == 5
 }
 
+test "the night's river 5 has 29 messages and 29 calls, and they arrive when they did with none" {
+  var trip = Trip(River(:night, 5))
+  events = paddle_for(edit trip, 200, :drift)
+  expect events.count(event => event is :drumbeat(_, true)) == 29
+  expect trip.gossip.delivered[3].message.relay.drums().size == 5
+  expect trip.gossip.delivered.map(news => news.heard_at_tick) == [
+    80, 245, 385, 805, 1155, 1345, 1819, 1989, 2559, 2789, 2999, 3189, 3589, 3759, 4329, 4609, 4889,
+    5070, 5218, 5328, 6078, 6448, 6638, 6987, 7097, 7902, 8182, 8392, 8542,
+  ]
+}
+
 // A plain account of which hazard is most urgent, which walks down the canoe's lane from the bow.
 fn first_word(trip: Trip) -> Phrase {
   here = trip.canoe.position()
@@ -103,24 +114,30 @@ fn first_word(trip: Trip) -> Phrase {
   :clear
 }
 
-test "however wildly it's paddled, every beat that sounded is in the gossip at the landing" {
+test "however wildly it's paddled, every beat and call that sounded is in the gossip at the landing" {
   set_time_limit(120s)
   for seed in 0..200 {
     var rng = random.new(seed), pace = Pace.drift
     var trip = Trip(River(Leg.all[seed % 4], seed))
     var sounded = List<Drumbeat>(), urgent_at_tick: List<Phrase> = [:clear]
+
+    // Each call's tick, and how many beats came before its own.
+    var calls = List<(Int, Int)>()
     while not trip.has_landed() {
       if rng.chance(0.01) { _ = trip.stroke(Side.all[rng.below(2)]) }
       if rng.chance(0.005) { pace = Pace.all[rng.below(3)] }
       for event in trip.tick(pace) {
-        if event is :drumbeat(beat) { sounded.push(beat) }
+        :drumbeat(beat, has_call) = event else continue
+        if has_call { calls.push((trip.ticks, sounded.size)) }
+        sounded.push(beat)
       }
 
       urgent_at_tick.push(first_word(trip))
     }
 
-    var recorded = List<Drumbeat>()
+    var recorded = List<Drumbeat>(), starts = List<(Int, Int)>()
     for news in trip.gossip.delivered {
+      starts.push((news.message.seen_at_tick, recorded.size))
       words = news.message.words()
       expect words[0] == urgent_at_tick[news.message.seen_at_tick]
       expect waypoint_at(news.heard_at_tick) < trip.route.size
@@ -131,6 +148,7 @@ test "however wildly it's paddled, every beat that sounded is in the gossip at t
 
     expect trip.gossip.in_the_air is none
     expect sounded == recorded
+    expect calls == starts
   }
 }
 

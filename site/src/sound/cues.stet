@@ -47,18 +47,18 @@ fn drum_on_bank(beat: Beat, drum: Drum, canoe: Canoe) -> Cue {
 
 pub fn cue_for(event: Event, trip: Trip) -> Cue {
   // A beat gets the sound of its own tone, and nothing else sounds like a drum.
-  claim if event is :drumbeat(played) {
+  claim if event is :drumbeat(played, _) {
     result.beat() == played.beat
   } else {
     result.beat() is none
   }
 
   // High and low are an octave apart, so drums within a semitone of true can't be confused.
-  claim if event is :drumbeat(_) { 0.95 <= result.tuning <= 1.05 }
-  claim result.waits_its_turn == (event is :drumbeat(_))
+  claim if event is :drumbeat(_, _) { 0.95 <= result.tuning <= 1.05 }
+  claim result.waits_its_turn == (event is :drumbeat(_, _))
 
   match event {
-    :drumbeat(played) => drum_on_bank(played.beat, trip.river.drums[played.drum], trip.canoe)
+    :drumbeat(played, _) => drum_on_bank(played.beat, trip.river.drums[played.drum], trip.canoe)
     :mishap(_) => Cue { sound: :crash, loudness: 0.8 }
     :swept(side) => Cue { sound: :swirl, loudness: 0.45, pan: 0.7 * F64(side.sign) }
     :crocodile_missed => Cue { sound: :snap, loudness: 0.6, pan: 0.4 }
