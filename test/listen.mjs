@@ -3,7 +3,7 @@
 // speaker, and this checks the samples that come out of it.
 import assert from "node:assert/strict";
 import { test } from "node:test";
-import { beatsIn, level } from "./listen/ear.mjs";
+import { assertCallsAt, beatsIn, callsIn, level } from "./listen/ear.mjs";
 import { record } from "./listen/recorder.mjs";
 
 // Three drums say "clear", and then two say "rock, right".
@@ -85,4 +85,7 @@ function assertAllHeardApart(sound) {
   const beats = beatsIn(sound);
   assert.equal(beats.map(beat => beat.tone).join(""), drumming);
   assert.deepEqual(beats.filter((beat, n) => n > 0 && beat.atMs - beats[n - 1].atMs < 180), []);
+
+  // Each of the two messages has its call with its first beat, even if that had to wait its turn.
+  assertCallsAt(callsIn(sound).calls, [beats[0].atMs, beats[9].atMs]);
 }

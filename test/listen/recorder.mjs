@@ -5,14 +5,21 @@ import { play } from "../studio/studio.mjs";
 export const sampleRate = 48000;
 
 export async function record({ river, ...options }) {
-  const usual = { touches: [], frameLengths: [], stalls: [0], paddlingMs: 0, isHurrying: false };
+  const usual = { touches: [], frameLengths: [], stalls: [0], paddlingMs: 0 };
   const [bytes] = await play(scene, [{ ...usual, ...options, sampleRate }], river);
   const samples = new Float32Array(bytes);
   return { left: samples.slice(0, samples.length / 2), right: samples.slice(samples.length / 2) };
 }
 
-async function scene(player, { touches, frameLengths, stalls, paddlingMs, isHurrying, sampleRate }) {
+async function scene(player, options) {
+  const { touches, frameLengths, stalls, paddlingMs, isHurrying, isBellMuted, sampleRate } = options;
   const pausedMs = 3000;
+
+  // No other sound is the same length as the bell.
+  const { start } = AudioBufferSourceNode.prototype;
+  AudioBufferSourceNode.prototype.start = function (...times) {
+    if (!isBellMuted || this.buffer.duration !== 0.75) start.apply(this, times);
+  };
 
   let context;
   let isSoundAllowed = false;

@@ -8,7 +8,8 @@ import ./synth { Sound }
 
 // `pan` goes from -1 on the left to 1 on the right, and `remoteness` from 0 for a sound in the
 // canoe to 1 for one that's muffled and mostly echo. `tuning` multiplies its pitch. A cue that
-// `waits_its_turn` is kept a beat's time after the last one that did.
+// `waits_its_turn` is kept a beat's time after the last one that did, and one that `has_call` is
+// played together with `lookout_call`.
 pub data Cue {
   sound: Sound,
   loudness: F64,
@@ -16,7 +17,11 @@ pub data Cue {
   remoteness: F64 = 0.0,
   tuning: F64 = 1.0,
   waits_its_turn: Bool = false,
+  has_call: Bool = false,
 }
+
+// It's the same for every message and from any distance, so it tells only that you've been seen.
+pub const lookout_call = Cue { sound: :bell, loudness: 0.25 }
 
 spec fn Cue.beat(self) -> Beat? {
   match @sound {
@@ -57,8 +62,14 @@ pub fn cue_for(event: Event, trip: Trip) -> Cue {
   claim if event is :drumbeat(_, _) { 0.95 <= result.tuning <= 1.05 }
   claim result.waits_its_turn == (event is :drumbeat(_, _))
 
+  // The bell is rung with just the beats that have a call.
+  claim result.has_call == (event is :drumbeat(_, true)) and result.sound != :bell
+
   match event {
-    :drumbeat(played, _) => drum_on_bank(played.beat, trip.river.drums[played.drum], trip.canoe)
+    :drumbeat(played, has_call) => Cue {
+      ..drum_on_bank(played.beat, trip.river.drums[played.drum], trip.canoe),
+      has_call,
+    }
     :mishap(_) => Cue { sound: :crash, loudness: 0.8 }
     :swept(side) => Cue { sound: :swirl, loudness: 0.45, pan: 0.7 * F64(side.sign) }
     :crocodile_missed => Cue { sound: :snap, loudness: 0.6, pan: 0.4 }

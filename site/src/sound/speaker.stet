@@ -1,7 +1,7 @@
 // Plays cues through the browser's Web Audio. It's a port, so that tests can hear what's played.
 import browser
 import tasks
-import ./cues { Cue }
+import ./cues { Cue, lookout_call }
 import ./synth { Sound }
 import ./turns { Turns }
 
@@ -105,6 +105,12 @@ fn Mixer.new(context: AudioContext) -> Mixer {
 }
 
 fn Mixer.play(self, cue: Cue, delay_seconds: F64) {
+  start = start_of(cue, @context.current_time + delay_seconds) else return
+  @play_at(cue, start)
+  if cue.has_call { @play_at(lookout_call, start) }
+}
+
+fn Mixer.play_at(self, cue: Cue, start_seconds: F64) {
   source =
     AudioBufferSourceNode(@context, buffer: @buffers[Int(cue.sound)], playback_rate: cue.tuning)
   muffle =
@@ -112,7 +118,7 @@ fn Mixer.play(self, cue: Cue, delay_seconds: F64) {
   panner = StereoPannerNode(@context, pan: cue.pan)
   chain([source, muffle, GainNode(@context, gain: cue.loudness), panner, @output])
   chain([panner, GainNode(@context, gain: 0.25 + 1.5 * cue.remoteness), @echo])
-  source.start(start_of(cue, @context.current_time + delay_seconds) else return)
+  source.start(start_seconds)
 }
 
 // This goes by the speaker's own clock. A frame's time is out of date if the browser has been busy.

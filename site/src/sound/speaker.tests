@@ -22,6 +22,16 @@ test "the same beats come from bank to bank, louder each time" with Speaker = Si
   expect drumming_heard()[9..] == "HLHHH" + "HLHHH"
 }
 
+test "only the lookout calls, with her first beat, and a pause doesn't make her call again"
+    with Speaker = SilentSpeaker {} {
+  tab = afloat()
+  wait(600ms)
+  for _ in 0..2 { tab.press("p") }
+  wait(6400ms)
+  marks = drum_cues().map(cue => if cue.has_call { "!" } else { "." }).join("")
+  expect marks == "!.." + "..." + "..." + "!...." + "....."
+}
+
 test "a pause silences the drums and the river, and loses no beat" with Speaker = SilentSpeaker {} {
   tab = afloat()
   wait(1500ms)

@@ -7,6 +7,7 @@ pub const sample_rate = 32000.0
 pub type Sound =
   | low_drum
   | high_drum
+  | bell
   | splash
   | swirl
   | crash
@@ -22,6 +23,9 @@ const drum_modes = [
   (1.0, 1.0, 1.0), (1.59, 0.3, 2.2), (2.0, 0.32, 1.6), (2.65, 0.12, 3.5), (3.0, 0.1, 3.0),
 ]
 
+// A bell's modes, in the same form. They're all far above the drums', so they hide no beat.
+const bell_modes = [(1.0, 1.0, 1.0), (1.51, 0.45, 1.3), (2.76, 0.4, 1.6), (4.07, 0.15, 2.5)]
+
 // White noise, by Park and Miller's generator. It's much quicker in a browser than `random` is.
 type Hiss { state: F64 }
 
@@ -35,6 +39,7 @@ pub fn samples(sound: Sound) -> List<F32> {
   finish(match sound {
     :low_drum => drum(174.0, 11.0)
     :high_drum => drum(348.0, 15.0)
+    :bell => bell()
     :splash => wash(0.5, 1300.0)
     :swirl => wash(1.5, 700.0)
     :crash => mix(mix(drum(62.0, 7.0), burst(0.7, 900.0, 7.0)), shards())
@@ -98,6 +103,17 @@ fn drum(pitch: F64, decay: F64) -> List<F64> {
   })
 
   mix(skin, burst(0.05, 6.0 * pitch, 160.0))
+}
+
+// It takes a few milliseconds to sound, since a click would have some of a drum's pitch in it.
+fn bell() -> List<F64> {
+  wave(0.75, time => {
+    ring = bell_modes.sum(
+      ((ratio, strength, damping)) => strength * (tau * ratio * 1480.0 * time).sin()
+        * (-7.0 * damping * time).exp()
+    )
+    ring * min(1.0, time / 0.003)
+  })
 }
 
 // A short note whose pitch slides. Sliding upward, it's a bubble.

@@ -25,6 +25,21 @@ test "a beat has mostly died away by the time of the next" {
   expect beat[6400..].all(sample => sample.abs() < 0.12)
 }
 
+test "the bell has next to nothing of a drum's pitch, and holds a note where a bird slides" {
+  (bell, bird) = (samples(:bell), samples(:bird))
+  for hertz in 150..=400 by 10 {
+    expect 300.0 * strength_at(bell, hertz) < strength_at(bell, 1480)
+  }
+
+  // These are two stretches of 30 ms, within the bird's first chirp.
+  notes = List.filled_by(100, n => 1000 + 20 * n)
+  for (sound, is_steady) in [(bell, true), (bird, false)] {
+    early = notes.max_by(hertz => strength_at(sound[2240..3200], hertz))
+    late = notes.max_by(hertz => strength_at(sound[3840..4800], hertz))
+    expect (early == late) == is_steady
+  }
+}
+
 test "every sound can be heard, and none is clipped" {
   for sound in Sound.all {
     heard = samples(sound)
