@@ -1,7 +1,7 @@
 // The drums on shore, which the teacher plays and the player can try.
 import ./rules/gossip { beat_ms, beats_until_next }
 import ./rules/phrases { Beat, Phrase, decode, encode }
-import ./sound/cues { drum_at_hand }
+import ./sound/cues { drum_at_hand, lookout_call }
 import ./sound/speaker { Speaker }
 import ./voyage
 
@@ -22,6 +22,8 @@ action listen() {
 
   await sleep(2s)
 }
+
+pub fn ring_bell() { Speaker.play(lookout_call, 0.0) }
 
 // The teacher drums in the same rhythm as the lookouts do.
 pub action say(phrases: List<Phrase>) {

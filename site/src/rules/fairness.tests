@@ -5,7 +5,7 @@ import ./river { River }
 import ./trip { Trip }
 
 // This paddler knows only what a player can: the words that reach her, how far she has moved
-// sideways since their first faint beat, and whether a current has just moved her.
+// sideways since the lookout's call, and whether a current has just moved her.
 fn paddle_by_ear(leg: Leg, seed: Int, reaction_ticks: Int) -> Trip {
   var trip = Trip(River(leg, seed))
   var pace = Pace.drift, wanted_lane = 2, heard = 0, swept_at = 0

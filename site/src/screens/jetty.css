@@ -21,6 +21,11 @@
 .phrase small { width: 100%; color: var(--faded-ink); }
 .written { width: 100%; font-size: 1.15rem; }
 
+.call { display: flex; flex-wrap: wrap; align-items: center; gap: .3rem .8rem; margin: .6rem 0 0; }
+.call button { border: 1px solid var(--rule); background: #fffcf4; }
+.call button:hover { border-color: var(--primary); }
+.call span { flex: 1 1 16rem; color: var(--faded-ink); }
+
 footer { display: flex; flex-wrap: wrap; align-items: center; justify-content: end; gap: .5rem; }
 .keys { display: flex; flex-wrap: wrap; gap: .3rem .6rem; margin: 0 auto 0 0; color: var(--faded-ink); }
 

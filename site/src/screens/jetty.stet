@@ -13,7 +13,7 @@ table advice(leg: Leg) -> Str {
   :dawn  => "A lookout names the danger, then tells you what to do. Her news is passed from drum to drum, so you'll hear it more than once, louder each time. Act on it just once."
   :noon  => "Crocodiles live here, and they catch anything that drifts. Ease off once you're past, or you'll outrun the next warning."
   :dusk  => "Hippos won't be rushed. And mind the cross-currents: advice counts from where she saw you, so if the water moves you while her news is on its way, take that stroke back."
-  :night => "You know every phrase now, but few lookouts are awake. Their news is as old as its first, faintest beat. Remember where you were when you heard that."
+  :night => "You know every phrase now, but few lookouts are awake. Their news is as old as the call that starts it, one stroke on a bell. Remember where you were when you heard that."
 }
 
 pub view Jetty(leg: Leg) {
@@ -30,6 +30,14 @@ pub view Jetty(leg: Leg) {
           <PhraseCard phrase={phrase} is_new={leg != :dawn and new_phrases(leg).has(phrase)}/>
         }
       </div>
+      <p class="call">
+        <button on.click={recital.ring_bell()}>
+          <Icon name={icons.bell}/>"Hear the lookout's call"
+        </button>
+        <span>
+          "It means that you've just been seen. It comes with her message's first beat, however far off she is."
+        </span>
+      </p>
     </section>
     <Practice leg={leg}/>
     <footer>

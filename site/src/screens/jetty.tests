@@ -1,5 +1,6 @@
 import test_tabs { css, open_tab, wait }
 import ../helpers { SilentSpeaker, afloat, drumming_heard, in_letters, meters_left }
+import ../sound/cues { lookout_call }
 import ../sound/speaker { Speaker }
 
 with test_tabs, Speaker = SilentSpeaker {}
@@ -45,6 +46,20 @@ test "every phrase is taught with its own beats and meaning" {
     wait(2s)
     expect drumming_heard()[before..] == in_letters(beats)
   }
+}
+
+test "every jetty plays the lookout's call, and says what it means" {
+  tab = open_tab("/?leg={each("dawn", "noon", "dusk", "night")}&river=1")
+  expect tab.has_text(css(".call"), "It means that you've just been seen.")
+  tab.click("Hear the lookout's call")
+  wait(2s)
+  expect Speaker.play.calls.map(call => call.args.cue) == [lookout_call]
+}
+
+test "the night's lesson counts from the call" {
+  expect open_tab("/?leg=night&river=1").texts(css(".advice")) == [
+    "You know every phrase now, but few lookouts are awake. Their news is as old as the call that starts it, one stroke on a bell. Remember where you were when you heard that.",
+  ]
 }
 
 test "a high beat is drawn above a low one" {
