@@ -1,6 +1,7 @@
 .beats {
   display: inline-flex;
   gap: .16em;
+  max-width: 100%;
   height: 1.5em;
   padding: 0 .2em;
   background: linear-gradient(#8886, #8886) center / 100% 1px no-repeat;

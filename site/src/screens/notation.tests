@@ -1,4 +1,4 @@
-import test_tabs { open_tab, wait }
+import test_tabs { css, open_tab, wait }
 import ../helpers { SilentSpeaker, afloat, beats_drawn }
 import ../sound/speaker { Speaker }
 
@@ -27,4 +27,11 @@ test "a caption has a gap where the drummer rests, once she has gone on" {
   expect beats_drawn(tab, ".in-the-air") == "HLH"
   wait(250ms)
   expect beats_drawn(tab, ".in-the-air") == "HLH H"
+}
+
+test "the longest message that's tapped out fits the narrowest phone, gaps and all" {
+  tab = open_tab("/?leg=dawn&river=0")
+  tab.resize(320, 568)
+  for key in ["j", "f", "j", "f", "f", "f", "f"] { tab.press(key) }
+  expect beats_drawn(tab, ".heard") == "HLH LL LL" and not tab.overflows_horizontally(css(".heard"))
 }
