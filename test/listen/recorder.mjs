@@ -6,7 +6,7 @@ export const sampleRate = 48000;
 
 export async function record({ river, ...options }) {
   const usual = { touches: [], frameLengths: [], stalls: [0], paddlingMs: 0 };
-  const [bytes] = await play(scene, [{ ...usual, ...options, sampleRate }], river);
+  const [bytes] = await play(scene, [{ ...usual, ...options, sampleRate }], { river });
   const samples = new Float32Array(bytes);
   return { left: samples.slice(0, samples.length / 2), right: samples.slice(samples.length / 2) };
 }

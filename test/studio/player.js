@@ -6,6 +6,7 @@ const player = { nowMs: 0 };
 {
   localStorage.clear();
 
+  const { requestAnimationFrame } = window;
   const waiting = new Map();
   let requests = 0;
   window.cancelAnimationFrame = request => waiting.delete(request);
@@ -50,6 +51,14 @@ const player = { nowMs: 0 };
 
   player.wait = async ms => {
     for (let left = ms; left > 0; left -= 250) await player.frame(Math.min(250, left));
+  };
+
+  // The browser reports scrolling and sizes only as it paints, which it does in its own time.
+  player.settle = async () => {
+    for (let n = 0; n < 4; n++) {
+      await new Promise(resolve => requestAnimationFrame(resolve));
+      await player.frame(16);
+    }
   };
 
   player.find = async label => {

@@ -11,9 +11,10 @@ const timeLimitMs = 180_000;
 
 // A scene is a function of the player and one case. It's sent to the browser as text, so it can use
 // nothing from the file that it's written in. Each case gets a freshly loaded page, and gives back
-// what the scene returned, as JSON or as the bytes of a Blob.
-export async function play(scene, cases, river = "leg=dawn&river=0") {
-  const show = { scene, cases, river, results: [], ...Promise.withResolvers() };
+// what the scene returned, as JSON or as the bytes of a Blob. The page is slower to draw with its
+// styles, so it has them only if it's `isStyled`.
+export async function play(scene, cases, { river = "leg=dawn&river=0", isStyled = false } = {}) {
+  const show = { scene, cases, river, isStyled, results: [], ...Promise.withResolvers() };
   const server = createServer((request, response) => serve(request, response, show));
   await once(server.listen(0, "127.0.0.1"), "listening");
 
@@ -42,6 +43,8 @@ async function serve(request, response, show) {
     send("text/javascript", scriptFor(show));
   } else if (path.endsWith(".js")) {
     send("text/javascript", readFileSync(join(process.env.SITE, path)));
+  } else if (path.endsWith(".css") && show.isStyled) {
+    send("text/css", readFileSync(join(process.env.SITE, path)));
   } else {
     if (path === "/json") show.results.push(await json(request));
     if (path === "/bytes") show.results.push(await arrayBuffer(request));
