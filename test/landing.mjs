@@ -17,13 +17,14 @@ async function chooseFarAndNear(player) {
   while (!document.querySelector(".map")) await player.wait(5000);
 
   const faults = [];
+  let pageTop = 0;
   const check = async name => {
     await player.settle();
     const boxOf = selector => document.querySelector(selector)?.getBoundingClientRect();
     const row = boxOf("tbody tr:has([aria-current])");
     const [top, bottom] = [boxOf(".messages th").bottom, boxOf(".messages").bottom];
     if (!row || row.top < top - 1 || row.bottom > bottom + 1) faults.push(`${name} is out of sight`);
-    if (scrollY !== 0) faults.push(`${name} scrolled the page`);
+    if (scrollY !== pageTop) faults.push(`${name} scrolled the page`);
   };
 
   await check("the first choice");
@@ -35,6 +36,9 @@ async function chooseFarAndNear(player) {
     await check(`message ${number + 1}`);
   }
 
+  // Only a heading that's in the window can be clicked.
+  document.querySelector(".messages").scrollIntoView();
+  pageTop = scrollY;
   for (const heading of ["Age", "Age", "Message"]) {
     await player.click(heading);
     await check(`the row sorted by ${heading}`);

@@ -65,7 +65,10 @@ pub fn beats_drawn(tab: BrowserTab, selector: Str) -> Text {
   var drawn = ""
   for n, box in boxes {
     gap = if n == 0 { 0.0 } else { box.x - boxes[n - 1].x - boxes[n - 1].width }
-    if gap > box.width / 3.0 { drawn.add(if gap >= box.width { " " } else { "?" }) }
+    if gap > box.width / 3.0 {
+      drawn.add(if gap >= box.width { " " } else { "?" })
+    }
+
     drawn.add(letters[n..n + 1])
   }
 

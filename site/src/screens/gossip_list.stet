@@ -41,7 +41,7 @@ pub view GossipList(trip: Trip, chosen: Int, times_chosen: Int, on.choose: Int) 
     restart on times_chosen, @table.sorts
 
     await next_draw()
-    if @table.positions.find(chosen) is some(place) { reveal_row(place) }
+    reveal_chosen("{chosen + 1}")
   }
 
   <div class="gossip">
@@ -81,15 +81,18 @@ pub view GossipList(trip: Trip, chosen: Int, times_chosen: Int, on.choose: Int) 
   </div>
 }
 
-// Scrolls the table just far enough to show a row below its headings. `Window.reveal_row` would
-// scroll the page too. The row may not be drawn yet, but they're all the same height.
-fn reveal_row(place: Int) {
-  box = document.element("div#messages")
-  headings = box.query_selector("thead")?.get_bounding_client_rect().height else return
-  row = box.query_selector("tr:has(.row-link)")?.get_bounding_client_rect().height else return
-  at_top = row * F64(place)
-  at_bottom = at_top + headings + row - F64(box.client_height)
-  box.scroll_top = min(at_top, max(at_bottom, box.scroll_top))
+// Scrolls the table just far enough to show the chosen row below its headings, or puts it first if
+// it's too far off to have been drawn. `Window.reveal_row` would scroll the page too.
+fn reveal_chosen(row_id: Str) {
+  table = document.element("div#messages")
+  highest = table.query_selector("thead")?.get_bounding_client_rect().height else return
+  var top = highest
+  if table.query_selector("tr:has([aria-current])")?.get_bounding_client_rect() is some(row) {
+    lowest = F64(table.client_height) - row.height
+    top = max(highest, min(lowest, row.top - table.get_bounding_client_rect().top))
+  }
+
+  Window.scroll_to_row("messages", row_id, -top)
 }
 
 view Story(trip: Trip, delivery: Delivery, index: Int, count: Int, on.choose: Int) {
