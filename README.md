@@ -9,7 +9,7 @@ experimental, and this one has been tried only in Chromium.
 
     stet run --watch    # serves it at http://127.0.0.1:8080, with Node 22.15 or later
     stet test           # some of the tests need Chromium
-    stet test --scripts # also listens to the built page
+    stet test --scripts # also plays the built page, and listens to it
     stet prove
 
 ## How to play
@@ -24,7 +24,7 @@ The jetty teaches each leg's phrases, and has two drums to try and a test for yo
 | clear | low high low | wait | high low low low |
 
 Tap ← or → (or A or D) for one stroke, so "rock, left, left" means two taps. Hold ↑ or W to hurry,
-and ↓ or S to wait. C switches captions, and P pauses or resumes. There are buttons for all of these.
+and ↓ or S to wait. C switches captions, and P pauses or resumes. Each has a button too.
 
 A key that types one of A to Z counts as that letter, and any other as the letter in its place on a
 US keyboard, if there is one. Shift makes no difference to any key, and a press with Ctrl, Alt or
@@ -39,7 +39,8 @@ leaving the river switches both off. Letting go never switches anything on.
 A message starts at a lookout downstream, and is repeated from drum to drum until it reaches you.
 She gives one call, a stroke on a bell, with its first beat, and her advice counts from where you
 were then. Drummers who pass it on give none. The call is the same for every message and from any
-distance, so it tells you only that you've been seen. Every jetty lets you hear it.
+distance, so it tells you only that you've been seen. Every jetty lets you hear it. Captions have
+no word for it, since they show that first beat from any distance.
 
 If the browser has no sound, or refuses to start it, the game runs silently. Pushing off with
 captions off then shows a notice that says so.
@@ -49,8 +50,8 @@ river, so a link gives a friend the same one. The browser remembers your best tr
 pots and then by time.
 
 At the landing, news is late if you had reached its hazard when it arrived. Otherwise it's stale if
-a lookout would by then have said something else, as when a hippo has waded off. Choosing a message,
-or sorting the table, brings the chosen row into view, and never scrolls the page.
+a lookout would by then have said something else, as when a hippo has waded off. Choosing a message
+brings its row into view without scrolling the page, and sorting the table keeps it there.
 
 ## Its limits
 
@@ -63,12 +64,14 @@ These are meant.
 - **A message doesn't allow for the canoe's speed.** It's passed to the drum that's nearer at that
   moment, so it can end at one that's no longer the nearest.
 - **A screen reader which imitates a pointer's press gets only a brief hold** of Wait or Hurry.
+  For up to half a second after a pointer or Space is let go, the next click is taken to be that
+  press's own, unless it comes from Enter.
 - **A reload loses the map.** Only the best score and the river are kept.
 
 ## The rules it keeps
 
-These are proved, for every call that returns. The files are in site/src/rules, or for the last two
-rules in site/src/sound.
+These are proved, for every call that returns. The files are in site/src/rules, apart from
+cues.stet and turns.stet in site/src/sound.
 
 - **Each phrase has one meaning, and none is the beginning of another.** No two phrases have the
   same beats or meaning, and any message reads back as it was meant, even with no pauses
@@ -88,11 +91,17 @@ rules in site/src/sound.
 - **Relayed messages keep their beats unchanged and in order,** through any number of drums, and
   skip no drum (relay.stet, message.stet). The beats that a tick gives out to be sounded are exactly
   those, on the same drums (trip.stet).
+- **Every message has exactly one call, with its first beat.** No other beat has one, on that drum
+  or any other (trip.stet), and just those beats are cued with the bell (cues.stet).
 - **No message is dropped or stalls before the canoe lands.** Its next beat always comes within 0.4
   seconds of the trip's time, and it leaves the air only by being delivered. It's then whole, and
   reads as her report (trip.stet, gossip.stet, message.stet).
 - **A message is passed on only while that brings it nearer.** When a drummer finishes, it goes to
   the next drum upstream if that one is nearer the canoe, and is otherwise delivered (trip.stet).
+- **The pace is hurry or wait only while a control is held for it, or it's switched on.** The latest
+  wins. Starting a hold switches both off, and letting go ends just that hold and switches nothing
+  (controls.stet). That keys, pointers, clicks, pauses and landings are reported to it is only
+  tested.
 - **A high beat is cued as the high drum, and a low one as the low,** tuned within 5% of true. No
   other event of a trip is cued as a drum (cues.stet).
 - **A trip's beats take turns,** at least 0.2 seconds apart. A beat is held back only as long as
@@ -106,16 +115,23 @@ These are only tested.
 - That the page sends each cue to the speaker in time, and plays each beat at its turn. The rhythm
   is steady at 25 frames a second or more. Below that, or if the browser stalls, it's uneven, but
   no beat is lost or out of order. Beats are left out only while the browser has stopped the sound.
+  A call is held back or left out with its beat.
 - That the high drum is an octave above the low one, and that drums within about 50 meters can be
   heard. test/listen.mjs renders the first leg's first two messages, and touches on the jetty's
   drums, through Chromium's Web Audio, and picks each beat's tone and time out of the samples.
   Nobody has listened to the sound yet.
+- That the call is the same from any distance, stands out from the river, the paddle and the birds,
+  and hides no beat. test/calls.mjs listens to the night's first 20 seconds, drifting and hurrying.
 - That no failure of sound stops a trip. test/silence.mjs makes each part of Web Audio that the page
   uses throw, from the start and partway down.
 - That the paddling buttons stay in place, and the captions fit, on screens down to 320 by 460 or
   568 by 280.
 - That the captions, the map and its table agree with what was drummed, and say which news was stale
   or late.
+- That the keys work on six layouts and with any modifier, and that a click is told from a press.
+  test/keys.mjs sends made-up events, so no real Mac or screen reader has been tried.
+- That the banks' names are clear of the villages', that phrases are drawn apart, and that the
+  chosen row is in view, in a table of up to 145 messages.
 - That the legs are fair. On the rivers tried, a simulated paddler who heeds the drums within a
   second and a half breaks nothing, and one who ignores them breaks everything.
 - The canoe's movement, the animals (such as when a hippo leaves), the controls, the lessons and the
@@ -129,7 +145,7 @@ it shows began at a village.
 
 In site/src, rules/ has the game, with no page in it. voyage.stet runs its clock. scene/ draws the
 view from the canoe, map/ draws the map, sound/ makes and plays the sounds, and screens/ has the
-rest.
+rest. The scripts in test/ play the built page through test/studio.
 
 It uses Stet's look, icons, dialog, shortcuts, data table and zoomable picture. It leaves out
 toasts, since they'd stack over the paddling buttons and only the latest notice matters, and
