@@ -42,7 +42,7 @@ were then. Drummers who pass it on give none. The call is the same for every mes
 distance, so it tells you only that you've been seen. Every jetty lets you hear it. Captions have
 no word for it, since they show that first beat from any distance.
 
-If the browser has no sound, or refuses to start it, the game runs silently. Pushing off with
+If the browser has no Web Audio, or refuses to set it up, the game runs silently. Pushing off with
 captions off then shows a notice that says so.
 
 Choosing a leg gives new rocks, and turning back to the jetty keeps them. The address names the

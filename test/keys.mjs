@@ -85,7 +85,8 @@ test("a key that's let go under ⌘ doesn't stick, and a pointer's hold outlasts
 
 // Screen readers differ in whether they imitate a press, and in the count that their click has.
 test("a bare click is a switch, and one that ends a press is only a hold", async () => {
-  const cases = [0, 1].flatMap(detail => [null, "Hurry", "Left"].map(pressOn => ({ detail, pressOn })));
+  const cases =
+    [0, 1].flatMap(detail => [null, "Hurry", "Left"].map(pressOn => ({ detail, pressOn })));
   const results = await play(async (player, { detail, pressOn }) => {
     const send = async (label, type) => {
       (await player.find(label)).dispatchEvent(new PointerEvent(type, { bubbles: true, detail }));
@@ -118,19 +119,21 @@ const usKeys = [
   { key: " ", code: "Space" },
 ];
 
-const withShift = press =>
-  ({ ...press, key: press.key.length === 1 ? press.key.toUpperCase() : press.key, shiftKey: true });
+const inCapitals = press =>
+  ({ ...press, key: press.key.length === 1 ? press.key.toUpperCase() : press.key });
+const withShift = press => ({ ...inCapitals(press), shiftKey: true });
 
 test("each key does the same with Shift or Caps Lock as without", async () => {
   await assertEffects(usKeys.flatMap(press =>
-    [press, withShift(press), { ...withShift(press), shiftKey: false }, { ...press, shiftKey: true }]
+    [press, withShift(press), inCapitals(press), { ...press, shiftKey: true }]
       .map(it => ({ press: it, countsAs: press.key }))));
 });
 
 test("a press with Ctrl, Alt or Meta does nothing, and is left to the browser", async () => {
   const gameKeys = usKeys.filter(press => press.key in onRiver || press.key in atJetty);
-  await assertEffects(gameKeys.flatMap(press => ["ctrlKey", "altKey", "metaKey"].flatMap(modifier =>
-    [press, withShift(press)].map(it => ({ press: { ...it, [modifier]: true } })))));
+  const presses = gameKeys.flatMap(press => [press, withShift(press)]);
+  await assertEffects(["ctrlKey", "altKey", "metaKey"].flatMap(modifier =>
+    presses.map(press => ({ press: { ...press, [modifier]: true } }))));
 });
 
 test("ф and ц act as the A and W in their places, and a French a and q as themselves", async () => {
@@ -144,7 +147,8 @@ test("ф and ц act as the A and W in their places, and a French a and q as them
 
 // Each layout has what its keys type, in the order of `places`, and then the letters that they
 // count as, with a dash for none. A ^ is a dead key.
-const places = [..."QWERTYUIOPASDFGHJKL;ZXCVBNM"].map(it => (it === ";" ? "Semicolon" : `Key${it}`));
+const places =
+  [..."QWERTYUIOPASDFGHJKL;ZXCVBNM"].map(it => (it === ";" ? "Semicolon" : `Key${it}`));
 const layouts = {
   Russian: ["йцукенгшщзфывапролджячсмить", "qwertyuiopasdfghjkl-zxcvbnm"],
   Greek: [";ςερτυθιοπασδφγηξκλ^ζχψωβνμ", "qwertyuiopasdfghjkl-zxcvbnm"],
@@ -154,7 +158,7 @@ const layouts = {
   "one of dead keys": ["^".repeat(27), "qwertyuiopasdfghjkl-zxcvbnm"],
 };
 
-test("on any layout, a key is the letter from A to Z that it types, or else its place's", async () => {
+test("on any layout, a key is the A to Z that it types, or else its place's letter", async () => {
   await assertEffects(Object.values(layouts).flatMap(([typed, counted]) =>
     places.flatMap((code, n) => {
       const press = { key: typed[n] === "^" ? "Dead" : typed[n], code };

@@ -5,7 +5,7 @@ import assert from "node:assert/strict";
 import { test } from "node:test";
 import { play } from "./studio/studio.mjs";
 
-test("in a long table, a chosen row comes into view from anywhere, and the page stays still", async () => {
+test("in a long table, any chosen row comes into view, and the page stays still", async () => {
   const options = { river: "leg=night&river=5", isStyled: true };
   assert.deepEqual(await play(chooseFarAndNear, [{}], options), [{ messages: 145, faults: [] }]);
 });
@@ -23,7 +23,8 @@ async function chooseFarAndNear(player) {
     const boxOf = selector => document.querySelector(selector)?.getBoundingClientRect();
     const row = boxOf("tbody tr:has([aria-current])");
     const [top, bottom] = [boxOf(".messages th").bottom, boxOf(".messages").bottom];
-    if (!row || row.top < top - 1 || row.bottom > bottom + 1) faults.push(`${name} is out of sight`);
+    const isInView = row && row.top >= top - 1 && row.bottom <= bottom + 1;
+    if (!isInView) faults.push(`${name} is out of sight`);
     if (scrollY !== pageTop) faults.push(`${name} scrolled the page`);
   };
 

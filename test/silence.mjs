@@ -83,7 +83,8 @@ async function paddleWithFault(player, { broken, fromMs }) {
     for (const [member, parts] of Object.entries(Object.getOwnPropertyDescriptors(prototype))) {
       if (member === "constructor") continue;
       for (const part of ["value", "get", "set"]) {
-        if (typeof parts[part] === "function") parts[part] = watch(`${type}.${member}`, parts[part]);
+        if (typeof parts[part] !== "function") continue;
+        parts[part] = watch(`${type}.${member}`, parts[part]);
       }
 
       Object.defineProperty(prototype, member, parts);

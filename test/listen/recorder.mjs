@@ -12,7 +12,8 @@ export async function record({ river, ...options }) {
 }
 
 async function scene(player, options) {
-  const { touches, frameLengths, stalls, paddlingMs, isHurrying, isBellMuted, sampleRate } = options;
+  const { touches, frameLengths, stalls, paddlingMs, sampleRate } = options;
+  const { isHurrying, isBellMuted } = options;
   const pausedMs = 3000;
 
   // No other sound is the same length as the bell.

@@ -58,7 +58,8 @@ function scriptFor({ scene, cases, river, results }) {
   const isLast = results.length === cases.length - 1;
   return `${readFileSync(join(import.meta.dirname, "player.js"))}
     (${scene})(player, ${JSON.stringify(cases[results.length])}).then(async result => {
-      const [path, body] = result instanceof Blob ? ["/bytes", result] : ["/json", JSON.stringify(result)];
+      const [path, body] =
+        result instanceof Blob ? ["/bytes", result] : ["/json", JSON.stringify(result)];
       await fetch(path, { method: "POST", body });
       if (!${isLast}) location.replace("/?${river}");
     }).catch(error => fetch("/failure", { method: "POST", body: String(error) }));`;
