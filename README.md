@@ -2,7 +2,8 @@
 
 Paddle a canoe through river fog while drummers on the banks pass along news of where you were a
 few moments ago. You carry five pots of honey down four legs of a river, from dawn to night, and
-each bump breaks one. At each landing, a map pairs your route with everything the drums said.
+each bump breaks one. At each landing, a map pairs your route with everything the drums said. The
+Flood is a longer run to the sea, where stale news costs honey.
 
 It's a web page, written in Stet, and it synthesizes all of its sound. Stet's pages are
 experimental, and this one has been tried only in Chromium.
@@ -53,6 +54,39 @@ At the landing, news is late if you had reached its hazard when it arrived. Othe
 a lookout would by then have said something else, as when a hippo has waded off. Choosing a message
 brings its row into view without scrolling the page, and sorting the table keeps it there.
 
+## The Flood
+
+The Flood is five reaches, paddled in order with five pots for them all. The title screen offers
+it, and so does night's landing. A flood has a number from 0 to 99999, which always gives the same
+reaches, and `?flood=7` names it. Any other value opens the title screen.
+
+- **The reaches** have five to nine hazards, with a crocodile or a hippo among them. Their rocks are
+  under water, and show only once you've reached them. Some reefs have a current that moves you
+  while the warning is on its way, and the next warning comes too late to put that right.
+- **The crest.** A reach allows three seconds for each ten meters, rounded up, and a pause stops the
+  clock. If the time runs out before you land, the crest takes one pot, once a reach. It doesn't
+  move the canoe or disturb a message, and the map marks where it came.
+- **The end.** With no pots left you still paddle to the landing, and the run ends there. Landing
+  reach 5 with a pot reaches the sea. The title screen shows your best ended run, by reaches landed
+  with a pot, then by pots, and then by the time on those reaches.
+- **Coming back.** The browser keeps one unfinished run, which the title screen offers, and a link
+  to its flood continues. Turning back or reloading returns you to the reach's jetty with its clock
+  reset, or ends the run if no pot is left. After a landing you come back to the next jetty. Another
+  flood replaces the kept run only when you push off.
+
+Two simulated paddlers measure a reach, and each takes a fixed time to react. The **careful** one
+drifts, unless the latest message says hurry or wait. She keeps to the lane that its advice leads to
+from where she was at its call, and returns there after a current. The **literal** one paces alike,
+but takes the strokes from wherever she is, and lets currents carry her. Reacting in one second, the
+careful one hears a two-stroke message on every reach, and the literal one hits a rock on every
+reach, and at least two from reach 3 on.
+
+These must always hold.
+
+- On every reach of every flood, the careful paddler loses no pot, whether she reacts at once or
+  takes up to 1.5 seconds.
+- Within a run, a lost pot never comes back.
+
 ## Its limits
 
 These are meant.
@@ -66,7 +100,7 @@ These are meant.
 - **A screen reader which imitates a pointer's press gets only a brief hold** of Wait or Hurry.
   For up to half a second after a pointer or Space is let go, the next click is taken to be that
   press's own, unless it comes from Enter.
-- **A reload loses the map.** Only the best score and the river are kept.
+- **A reload loses the map.** Only the best scores, the river and an unfinished run are kept.
 
 ## The rules it keeps
 
