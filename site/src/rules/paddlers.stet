@@ -1,0 +1,60 @@
+// The two simulated paddlers who measure a river. The page doesn't use them.
+import ./canoe { Pace }
+import ./hazards { middle_lane }
+import ./phrases { Phrase }
+import ./trip { Trip }
+
+// She knows only what a player can: the words that reach her, how far she has moved sideways since
+// the lookout's call, and whether a current has just moved her.
+pub data Careful {
+  reaction_ticks: Int,
+  pace: Pace = :drift,
+  lane: Int = middle_lane,
+  messages_heeded: Int = 0,
+  swept_at: Int = 0,
+}
+
+pub fn Careful.tick(edit self, edit trip: Trip) {
+  if trip.tick(@pace).any(event => event is :swept(_)) { @swept_at = trip.ticks }
+  if trip.gossip.delivered.get(@messages_heeded) is some(news)
+      and trip.ticks >= news.heard_at_tick + @reaction_ticks {
+    @messages_heeded += 1
+    words = news.message.words()
+    @pace = pace_for(words)
+    strokes = words.count(word => word == :right) - words.count(word => word == :left)
+    @lane = news.message.seen.position.lane + strokes
+  }
+
+  if @lane != trip.canoe.bound_for and trip.ticks >= @swept_at + @reaction_ticks {
+    _ = trip.stroke(if @lane < trip.canoe.bound_for { :left } else { :right })
+  }
+}
+
+pub fn paddle_carefully(take trip: Trip, reaction_ticks: Int) -> Trip {
+  var paddler = Careful { reaction_ticks }
+  while not trip.has_landed() { paddler.tick(edit trip) }
+  trip
+}
+
+// She takes a message's strokes from wherever she is, and lets currents carry her.
+pub fn paddle_literally(take trip: Trip, reaction_ticks: Int) -> Trip {
+  var pace = Pace.drift, messages_heeded = 0
+  while not trip.has_landed() {
+    _ = trip.tick(pace)
+    news = trip.gossip.delivered.get(messages_heeded) else continue
+    if trip.ticks < news.heard_at_tick + reaction_ticks { continue }
+    messages_heeded += 1
+    words = news.message.words()
+    pace = pace_for(words)
+    for word in words {
+      if word == :left { _ = trip.stroke(:left) }
+      if word == :right { _ = trip.stroke(:right) }
+    }
+  }
+
+  trip
+}
+
+fn pace_for(words: [Phrase]) -> Pace {
+  if words.has(:hurry) { :hurry } else if words.has(:wait) { :wait } else { :drift }
+}
