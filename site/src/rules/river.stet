@@ -3,7 +3,7 @@ import random { Rng }
 import ./hazards { Danger, Hazard, Lane, lanes, meter, middle_lane }
 import ./legs { Leg, Stretch, stretches_of }
 
-const drum_spacing = 26 * meter
+pub const drum_spacing = 26 * meter
 
 const village_names: List<Text> = [
   "Omu", "Tavi", "Senla", "Birri", "Kessa", "Nolo", "Yaru", "Denne", "Ilua", "Wemba",

@@ -1,0 +1,63 @@
+// What the paddlers have to show of the flood. The tests try some of it, and slow/ tries it all.
+import ./canoe { Pace, tick_ms }
+import ./hazards { Lane, lanes, meter, middle_lane }
+import ./legs { Stretch }
+import ./paddlers { Careful }
+import ./passage { Obstacle, Spacing, Survey, obstacles, spacings }
+import ./river { River }
+import ./trip { Trip }
+
+pub const slowest_reaction_ticks = 1500 / tick_ms
+
+// The most that a passage may take beyond drifting down it, if it has a hippo to wait for.
+const hippo_delay_ticks = 11_000 / tick_ms
+
+pub fn all_passages() -> List<(Obstacle, Spacing)> {
+  Stretch.all
+    .flat_map(stretch => lanes.flat_map(from => obstacles(stretch, from)))
+    .flat_map(obstacle => spacings(obstacle.stretch).map(spacing => (obstacle, spacing)))
+}
+
+// Whether the careful paddler gets through a passage unharmed and in time, and leaves it as she
+// came in. A tick covers 80 mm, so `offset` moves the passage to each place between two ticks.
+pub fn is_fair(obstacle: Obstacle, spacing: Spacing, reaction_ticks: Int, offset: Int) -> Bool {
+  var survey = Survey(List.filled(4, "Omu"))
+  survey.add_passage(obstacle, spacing)
+  river = moved_down(survey.finish(), offset)
+  (entry, exit) = (river.drums[1].along, river.drums[river.drums.size - 2].along)
+
+  var trip = Trip(river), paddler = Careful { reaction_ticks, lane: obstacle.from }
+  for _ in 0..(obstacle.from - middle_lane).abs() {
+    _ = trip.stroke(if obstacle.from < middle_lane { :left } else { :right })
+  }
+
+  while trip.canoe.along < entry { paddler.tick(edit trip) }
+  if not is_calm(trip, paddler, obstacle.from) { return false }
+  deadline = trip.ticks
+    + (exit - entry) / Pace.drift.speed
+    + (if obstacle.stretch == :hippo { hippo_delay_ticks } else { 0 })
+  while trip.canoe.along < exit and trip.ticks < deadline { paddler.tick(edit trip) }
+  trip.canoe.along >= exit and trip.mishaps == [] and is_calm(trip, paddler, obstacle.way_through())
+}
+
+fn moved_down(take river: River, millimeters: Int) -> River {
+  river.length += millimeters
+  for edit hazard in river.hazards { hazard.along += millimeters }
+  for edit current in river.currents { current.along += millimeters }
+  for edit drum in river.drums { drum.along += millimeters }
+  river
+}
+
+// She's drifting down that lane, and has acted on all the news. The last was "clear", so the drums
+// have nothing to say, and it was long enough ago that they're rested.
+fn is_calm(trip: Trip, paddler: Careful, lane: Lane) -> Bool {
+  news = trip.gossip.delivered.last() else return false
+  trip.gossip.in_the_air is none
+    and news.message.words() == [:clear]
+    and trip.ticks >= news.heard_at_tick + 400 / tick_ms
+    and paddler.messages_heeded == trip.gossip.delivered.size
+    and trip.ticks >= paddler.swept_at + paddler.reaction_ticks
+    and (paddler.pace, paddler.lane) == (Pace.drift, lane)
+    and (trip.canoe.speed, trip.canoe.bound_for) == (Pace.drift.speed, lane)
+    and not trip.canoe.is_crossing()
+}
