@@ -99,6 +99,13 @@ fn River.add_drums(edit self, drums_per_lookout: Int, edit rng: Rng) {
   }
 }
 
+// In a flood, that's three seconds for each ten meters, rounded up.
+pub fn River.seconds_allowed(self) -> Int {
+  claim (result - 1) * 10 * meter < 3 * @length <= result * 10 * meter
+
+  (3 * @length).ceil_div(10 * meter)
+}
+
 // The lookout who watches this water, which is the next one downstream.
 pub fn River.lookout_for(self, along: Int) -> Size? {
   claim if result is some(lookout) {

@@ -30,3 +30,9 @@ test "a lookout hands over to the next once the canoe has reached her" {
   expect river.lookout_for(47 * meter) == 2
   expect river.lookout_for(48 * meter) == 4
 }
+
+test "a flood allows three seconds for each ten meters, rounded up" {
+  for (meters, seconds) in [(440, 132), (441, 133), (442, 133), (443, 133), (444, 134)] {
+    expect River { length: meters * meter, sight: 0 }.seconds_allowed() == seconds
+  }
+}

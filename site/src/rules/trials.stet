@@ -1,8 +1,9 @@
 // What the paddlers have to show of the flood. The tests try some of it, and slow/ tries it all.
 import ./canoe { Pace, tick_ms }
+import ./flood { Flood, Reach, river_of }
 import ./hazards { Lane, lanes, meter, middle_lane }
 import ./legs { Stretch }
-import ./paddlers { Careful }
+import ./paddlers { Careful, paddle_carefully, paddle_literally }
 import ./passage { Obstacle, Spacing, Survey, obstacles, spacings }
 import ./river { River }
 import ./trip { Trip }
@@ -11,6 +12,34 @@ pub const slowest_reaction_ticks = 1500 / tick_ms
 
 // The most that a passage may take beyond drifting down it, if it has a hippo to wait for.
 const hippo_delay_ticks = 11_000 / tick_ms
+
+// Getting under way takes 20 ticks more than drifting would, and one is allowed for rounding.
+const starting_delay_ticks = 21
+
+pub type Fault = hazard_count | no_animal | too_little_time | careful_hit | no_two_strokes | too_easy
+
+// What's wrong with a reach, by the measures that README.md gives.
+pub fn fault_of(flood: Flood, reach: Reach) -> Fault? {
+  river = river_of(flood, reach)
+  if Set.of(river.hazards.map(hazard => hazard.along)).size != 4 + reach { return :hazard_count }
+  if river.hazards.all(hazard => hazard.danger is :rock(_)) { return :no_animal }
+
+  // This holds at any reaction, given that each passage is fair.
+  hippos = river.hazards.count(hazard => hazard.danger == :hippo)
+  most_ticks = starting_delay_ticks + river.length / Pace.drift.speed + hippos * hippo_delay_ticks
+  if most_ticks * tick_ms > 1000 * river.seconds_allowed() { return :too_little_time }
+
+  careful = paddle_carefully(Trip(river), 1000 / tick_ms)
+  if careful.mishaps != [] or careful.ticks > most_ticks { return :careful_hit }
+  heard = careful.gossip.delivered.map(news => news.message.words())
+  if not heard.has([:rock, :left, :left]) and not heard.has([:rock, :right, :right]) {
+    return :no_two_strokes
+  }
+
+  literal = paddle_literally(Trip(river), 1000 / tick_ms)
+  rocks_hit = literal.mishaps.count(mishap => mishap.hazard.danger is :rock(_))
+  if rocks_hit < (if reach < 3 { 1 } else { 2 }) { :too_easy } else { none }
+}
 
 pub fn all_passages() -> List<(Obstacle, Spacing)> {
   Stretch.all

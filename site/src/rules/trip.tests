@@ -1,4 +1,5 @@
 import random
+import ./flood { river_of }
 import ./hazards { meter }
 import ./legs { Leg }
 import ./phrases { Phrase, encode }
@@ -116,9 +117,10 @@ fn first_word(trip: Trip) -> Phrase {
 
 test "however wildly it's paddled, every beat and call that sounded is in the gossip at the landing" {
   set_time_limit(120s)
-  for seed in 0..200 {
+  for seed in 0..300 {
     var rng = random.new(seed), pace = Pace.drift
-    var trip = Trip(River(Leg.all[seed % 4], seed))
+    river = if seed < 200 { River(Leg.all[seed % 4], seed) } else { river_of(seed, seed % 5 + 1) }
+    var trip = Trip(river)
     var sounded = List<Drumbeat>(), urgent_at_tick: List<Phrase> = [:clear]
 
     // Each call's tick, and how many beats came before its own.
