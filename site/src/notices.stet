@@ -20,5 +20,7 @@ pub fn announce_event(event: Event) {
     :swept(side) => announce("A current carries you one stroke {side.name}.")
     :crocodile_missed => announce("Jaws snap behind you. You're past.")
     :hippo_left => announce("Somewhere ahead, a hippo wades off.")
+    :crest(true) => announce("Time's up. The crest sweeps a pot away.")
+    :crest(false) => announce("Time's up. The crest finds no pot to take.")
   }
 }

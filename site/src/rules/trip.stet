@@ -9,6 +9,8 @@ import ./river { River, Side }
 
 pub const pots_aboard = 5
 
+pub type Pots = Int where 0 <= it <= pots_aboard
+
 const speed_of_a_crocodile = 104
 const speed_that_calms_a_hippo = 30
 const hippo_patience_ticks = 2500 / tick_ms
@@ -22,6 +24,7 @@ pub type Event =
   | swept(Side)
   | crocodile_missed
   | hippo_left
+  | crest(takes_pot: Bool)
 
 spec fn drumbeats(events: [Event]) -> [Drumbeat] {
   events.flat_map(event => if event is :drumbeat(beat, _) { [beat] } else { [] })
@@ -34,8 +37,13 @@ spec fn beats_with_calls(events: [Event]) -> [Drumbeat] {
 pub data Waypoint { along: Int, across: Int }
 pub data Mishap { hazard: Hazard, across: Int }
 
+// Only a flood has a crest, which comes when the time that's allowed runs out.
+pub type Crest = absent | coming | met(Waypoint)
+
 pub type Trip {
   pub readonly river: River,
+  pub readonly pots_at_jetty: Pots,
+  pub readonly crest: Crest,
   pub readonly hazards: List<Hazard>,
   pub readonly canoe: Canoe = Canoe(),
   pub readonly gossip: Gossip = Gossip(),
@@ -52,19 +60,27 @@ pub type Trip {
   // Between messages, the drums rest for no longer than the river allows.
   claim @gossip.is_due(@ticks + max(400, @river.rest_ms) / tick_ms)
 
-pub fn Trip.new(take river: River) -> Trip {
+pub fn Trip.new(take river: River, pots: Pots = pots_aboard, has_crest: Bool = false) -> Trip {
   claim result.river == old river and result.hazards == old river.hazards
   claim result.gossip.played() == []
+  claim result.pots() == pots and result.ticks == 0
+  claim result.crest == if has_crest { Crest.coming } else { :absent }
 
-  Trip { hazards: river.hazards, river }
+  crest: Crest = if has_crest { :coming } else { :absent }
+  Trip { hazards: river.hazards, river, pots_at_jetty: pots, crest }
 }
 
 pub fn Trip.has_landed(self) -> Bool { @canoe.along >= @river.length }
 
-// Each mishap breaks a pot, for as long as there are any.
-pub fn Trip.pots(self) -> Int { max(0, pots_aboard - @mishaps.size) }
+// Each mishap breaks a pot, and the crest takes one, for as long as there are any.
+pub fn Trip.pots(self) -> Pots {
+  max(0, @pots_at_jetty - @mishaps.size - (if @crest is :met(_) { 1 } else { 0 }))
+}
 
 pub fn Trip.seconds(self) -> Int { @ticks * tick_ms / 1000 }
+
+// This reaches 0 just as the crest comes.
+pub fn Trip.seconds_left(self) -> Int { max(0, @river.seconds_allowed() - @seconds()) }
 
 pub fn Trip.verdict_on(self, news: Delivery) -> Verdict { news.verdict(@hazards) }
 
@@ -181,6 +197,21 @@ pub fn Trip.tick(edit self, pace: Pace) -> List<Event> {
     @hazards == old @hazards
   }
 
+  // The crest comes just when the time is up and the canoe hasn't landed, and never comes again.
+  claim if old @crest == :coming
+      and not @has_landed()
+      and @ticks * tick_ms >= 1000 * @river.seconds_allowed() {
+    @crest == :met(Waypoint { along: @canoe.along, across: @canoe.across })
+  } else {
+    @crest == old @crest
+  }
+
+  // No pot comes back, and none goes but the one for each mishap and the one for the crest.
+  claim {
+    losses = @mishaps.size - old @mishaps.size + (if @crest == old @crest { 0 } else { 1 })
+    losses >= 0 and @pots() == max(0, old @pots() - losses)
+  }
+
   if @has_landed() { return [] }
   var events = @paddle(pace)
   now = @sighting()
@@ -207,7 +238,19 @@ fn Trip.paddle(edit self, pace: Pace) -> List<Event> {
   if @meet_current(from) is some(event) { events.push(event) }
   if @meet_hazard(from) is some(event) { events.push(event) }
   if @hold_for_hippo() is some(event) { events.push(event) }
+  if @meet_crest() is some(event) { events.push(event) }
   events
+}
+
+fn Trip.meet_crest(edit self) -> Event? {
+  // It doesn't move the canoe or disturb a message.
+  claim identical(self, Trip { ..old self, crest: @crest })
+  claim if @crest == old @crest { result is none } else { result == :crest(old @pots() > 0) }
+
+  if @crest != :coming or @has_landed() or @seconds_left() > 0 { return none }
+  takes_pot = @pots() > 0
+  @crest = :met(Waypoint { along: @canoe.along, across: @canoe.across })
+  :crest(takes_pot)
 }
 
 fn Trip.meet_current(edit self, from: Int) -> Event? {

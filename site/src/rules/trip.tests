@@ -91,10 +91,54 @@ test "a current carries the canoe one lane over" {
   expect trip.canoe.position().lane == 3 and trip.pots() == 5
 }
 
+fn crests(events: [Event]) -> List<Event> { events.filter(event => event is :crest(_)) }
+
+test "a canoe that waits all the way loses one pot as the time runs out, and no second one" {
+  var trip = Trip(River { length: 442 * meter, sight: 0 }, has_crest: true)
+  expect trip.seconds_left() == 133
+  for _ in 0..6649 { expect trip.tick(:wait) == [] }
+  expect trip.seconds_left() == 1 and trip.pots() == 5
+  expect trip.tick(:wait) == [:crest(true)]
+  expect trip.seconds_left() == 0 and trip.pots() == 4
+  expect paddle_for(edit trip, 2000, :wait) == []
+  expect trip.has_landed() and trip.pots() == 4 and trip.seconds_left() == 0
+  expect trip.crest == :met(Waypoint { along: 53_188, across: 8000 })
+}
+
+test "landing at exactly 2:13 costs nothing, and a tick later costs a pot" {
+  var pots_by_tick = Map<Int, Int>()
+  for ticks_waited in 1220..1240 {
+    var trip = Trip(River { length: 442 * meter, sight: 0 }, has_crest: true)
+    while not trip.has_landed() {
+      _ = trip.tick(if trip.ticks < ticks_waited { :wait } else { :drift })
+    }
+
+    pots_by_tick[trip.ticks] = trip.pots()
+  }
+
+  expect pots_by_tick.get(6650) == 5 and pots_by_tick.get(6651) == 4
+}
+
+test "the crest doesn't move the canoe or disturb a message" {
+  var with_crest = Trip(river_of(7, 1), has_crest: true), without = Trip(river_of(7, 1))
+  events = paddle_for(edit with_crest, 200, :wait)
+  expect crests(events) == [:crest(true)]
+  expect events.filter(event => event is not :crest(_)) == paddle_for(edit without, 200, :wait)
+  expect with_crest.canoe == without.canoe and with_crest.gossip == without.gossip
+}
+
+test "the crest takes nothing from an empty canoe, and a leg has none" {
+  var empty = Trip(River { length: 60 * meter, sight: 0 }, pots: 0, has_crest: true)
+  expect paddle_for(edit empty, 200, :wait) == [:crest(false)] and empty.pots() == 0
+  var on_leg = Trip(River(:dawn, 0))
+  expect crests(paddle_for(edit on_leg, 700, :wait)) == [] and on_leg.has_landed()
+}
+
 test "the night's river 5 has 29 messages and 29 calls, and they arrive when they did with none" {
   var trip = Trip(River(:night, 5))
   events = paddle_for(edit trip, 200, :drift)
   expect events.count(event => event is :drumbeat(_, true)) == 29
+  expect trip.seconds() == 176
   expect trip.gossip.delivered[3].message.relay.drums().size == 5
   expect trip.gossip.delivered.map(news => news.heard_at_tick) == [
     80, 245, 385, 805, 1155, 1345, 1819, 1989, 2559, 2789, 2999, 3189, 3589, 3759, 4329, 4609, 4889,

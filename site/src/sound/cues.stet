@@ -74,5 +74,6 @@ pub fn cue_for(event: Event, trip: Trip) -> Cue {
     :swept(side) => Cue { sound: :swirl, loudness: 0.45, pan: 0.7 * F64(side.sign) }
     :crocodile_missed => Cue { sound: :snap, loudness: 0.6, pan: 0.4 }
     :hippo_left => Cue { sound: :grunt, loudness: 0.35, remoteness: 0.5 }
+    :crest(_) => Cue { sound: :breaker, loudness: 0.5 }
   }
 }

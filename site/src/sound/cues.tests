@@ -17,10 +17,10 @@ test "each drum is on its own side, and is fainter than the one before and in an
 test "each event can be told by ear, and a current is heard on the side that it pulls to" {
   trip = Trip(River(:dawn, 0))
   events: List<Event> = [
-    :swept(:left), :swept(:right), :mishap(:hippo), :crocodile_missed, :hippo_left,
+    :swept(:left), :swept(:right), :mishap(:hippo), :crocodile_missed, :hippo_left, :crest(true),
   ]
   cues = events.map(event => cue_for(event, trip))
-  expect cues.map(cue => cue.sound) == [:swirl, :swirl, :crash, :snap, :grunt]
+  expect cues.map(cue => cue.sound) == [:swirl, :swirl, :crash, :snap, :grunt, :breaker]
   expect cues.all(cue => cue.loudness > 0.3)
   expect cues[0].pan < 0.0 < cues[1].pan
 }

@@ -13,6 +13,7 @@ pub type Sound =
   | crash
   | snap
   | grunt
+  | breaker
   | bird
   | welcome
   | river
@@ -45,6 +46,7 @@ pub fn samples(sound: Sound) -> List<F32> {
     :crash => mix(mix(drum(62.0, 7.0), burst(0.7, 900.0, 7.0)), shards())
     :snap => mix(burst(0.3, 4000.0, 45.0), wash(0.6, 900.0))
     :grunt => grunt()
+    :breaker => breaker()
     :bird => bird()
     :welcome => welcome()
     :river => return river().map(sample => F32(sample))
@@ -141,6 +143,24 @@ fn wash(seconds: F64, cutoff: F64) -> List<F64> {
     9,
     0.25,
   )
+}
+
+// A wave that breaks. It has no low notes, so that a beat can be heard through it.
+fn breaker() -> List<F64> {
+  roar = noise(1.8, 1500.0, time => (pi * (time / 1.8).sqrt()).sin().powi(2))
+  thinned(thinned(roar, 1500.0), 1500.0)
+}
+
+// Weakens what's below `cutoff`.
+fn thinned(take sound: List<F64>, cutoff: F64) -> List<F64> {
+  var level = 0.0
+  smoothing = 1.0 - (-tau * cutoff / sample_rate).exp()
+  for edit sample in sound {
+    level += (sample - level) * smoothing
+    sample -= level
+  }
+
+  sound
 }
 
 // This is played in a loop, so its swell fits it a whole number of times.

@@ -40,6 +40,13 @@ test "the bell has next to nothing of a drum's pitch, and holds a note where a b
   }
 }
 
+test "at a drum's pitch, the whole of the crest is 20 decibels weaker than one beat" {
+  (breaker, low, high) = (samples(:breaker), samples(:low_drum), samples(:high_drum))
+  for hertz in 150..=400 by 10 {
+    expect 10.0 * strength_at(breaker, hertz) < min(strength_at(low, 175), strength_at(high, 350))
+  }
+}
+
 test "every sound can be heard, and none is clipped" {
   for sound in Sound.all {
     heard = samples(sound)
