@@ -20,6 +20,9 @@
 .at-dusk { --sky: #bda3bd; --fog: #e5b08f; --wisp: #f3c9a4; --glow: #ffe9bd; --water: #3b3152; --shore: #3d2a3e; --on-fog: #2a1822; }
 .at-night { --sky: #0c1428; --fog: #293a55; --wisp: #3d5170; --glow: #b7c9e6; --water: #060e1b; --shore: #080f1c; --on-fog: #f1ead9; }
 
+/* The flood runs brown, under rain clouds. */
+.at-flood { --sky: #97a1ab; --fog: #cdd0c8; --wisp: #e2e4dd; --glow: #f5f1e2; --water: #55432b; --shore: #343d36; --on-fog: #1e2220; }
+
 .paddling { --high: #a8401f; }
 .at-night .paddling { --low: #7cc7d2; --high: #ffb454; }
 

@@ -1,7 +1,7 @@
 import ./keys
 import ./scene/scene { Scene }
-import ./screens/jetty { Jetty }
-import ./screens/landing { Landing }
+import ./screens/jetty { Jetty, ReachJetty }
+import ./screens/landing { Landing, ReachLanding }
 import ./screens/paddling { Paddling }
 import ./screens/title { Title }
 import ./sound/speaker { Speaker, WebSpeaker }
@@ -11,7 +11,7 @@ with Speaker = WebSpeaker {}
 
 view Page() {
   <main
-    class="light at-{voyage.leg.name}"
+    class={if voyage.run is none { "light at-{voyage.leg.name}" } else { "light at-flood" }}
     on.keydown={keys.press(event)}
     on.keyup={keys.release(event)}
   >
@@ -19,13 +19,21 @@ view Page() {
       trip={voyage.trip}
       camera={voyage.camera}
       stroke={voyage.last_stroke}
-      is_night={voyage.leg == :night}
+      is_night={voyage.is_night}
     />
     match voyage.stage {
       :title => <Title/>
-      :jetty => <Jetty leg={voyage.leg}/>
+      :jetty => if voyage.run is some(run) {
+        <ReachJetty run={run} trip={voyage.trip}/>
+      } else {
+        <Jetty leg={voyage.leg}/>
+      }
       :river => <Paddling/>
-      :landing => <Landing leg={voyage.leg} trip={voyage.trip}/>
+      :landing => if voyage.run is some(run) {
+        <ReachLanding run={run} trip={voyage.trip}/>
+      } else {
+        <Landing leg={voyage.leg} trip={voyage.trip}/>
+      }
     }
   </main>
 }

@@ -1,5 +1,8 @@
 import test_tabs { BrowserTab, css, open_tab, wait }
+import ./rules/flood { Reach, river_of }
+import ./rules/hazards { Lane, Position, meter, middle_lane }
 import ./rules/legs { Leg }
+import ./rules/lookout { look }
 import ./sound/cues { Cue }
 import ./sound/speaker { Speaker }
 
@@ -73,4 +76,72 @@ pub fn beats_drawn(tab: BrowserTab, selector: Str) -> Text {
   }
 
   drawn
+}
+
+pub fn open_flood(flood: Int) -> BrowserTab {
+  tab = open_tab("/?flood={flood}")
+  tab.set_frame_rate(4)
+  tab
+}
+
+// Opens flood 7 with a kept run, which has landed with each of these pots, in two minutes each.
+pub fn open_kept_run(landed_with: [Int], pots: Int) -> BrowserTab {
+  landings = landed_with.map(it => `{"seconds":120,"pots":` + "{it}}").join(",")
+  run = `{"flood":7,"has_met_crest":false,"pots":` + "{pots}" + `,"landings":[` + landings + "]}"
+  tab = open_tab("/")
+  tab.store(:local, "flood", `{"kept":` + run + "}")
+  tab.visit("/?flood=7")
+  tab.set_frame_rate(4)
+  tab
+}
+
+// A jetty's heading, and its pots and time.
+pub fn jetty_of(tab: BrowserTab) -> Text { tab.texts(css("h1, .advice")).join(". ") }
+
+// These are flood 7's.
+pub const first_jetty = "Reach 1 of 5. You have 5 pots, and 1:57 to paddle 390 m."
+
+pub fn second_jetty(pots: Int) -> Text {
+  "Reach 2 of 5. You have {pots} pots, and 2:13 to paddle 442 m."
+}
+
+// Pushes off, and hurries into the first hazard, which has to be a reef or a hippo.
+pub fn bump_once(tab: BrowserTab) {
+  tab.click("Push off")
+  pots = tab.count(css(".scene .pot"))
+  tab.press_in("Hurry", "enter")
+  while tab.count(css(".scene .pot")) == pots { wait(250ms) }
+}
+
+// This paddler has seen the map. She hurries down a reach of flood 7 to its landing, and steers
+// around all but the first `bumps` reefs that are in her way.
+pub fn paddle_reach(tab: BrowserTab, reach: Reach, bumps: Int = 0) {
+  river = river_of(7, reach)
+  var lane: Lane = middle_lane, bumps_left = bumps
+  tab.click("Push off")
+  tab.key_down("up")
+  for along in Set.of(river.hazards.map(hazard => hazard.along)) {
+    while river.length - meters_left(tab) * meter < along - 20 * meter { wait(1s) }
+    if river.currents.first_where(it => 0 < along - it.along < 36 * meter) is some(current) {
+      lane = (lane + current.toward.sign).clamp(0, 4)
+    }
+
+    ahead = look(Position { along: along - 1, lane }, river.hazards, 1)
+    danger = ahead.most_urgent()?.danger else continue
+    way = ahead.way_through() else lane
+    if danger == :hippo {
+      tab.key_down("down")
+      wait(4s)
+      tab.key_up("down")
+    } else if way != lane and bumps_left > 0 {
+      bumps_left -= 1
+    } else {
+      for _ in 0..(way - lane).abs() { tab.press(if way < lane { "left" } else { "right" }) }
+    }
+
+    lane = way
+  }
+
+  while tab.count(css(".map")) == 0 { wait(2s) }
+  tab.key_up("up")
 }

@@ -1,12 +1,17 @@
 // What the browser remembers between visits.
 import storage
+import ./rules/ledger { Ledger }
 import ./rules/legs { Leg }
+import ./rules/run { Run }
 import ./rules/score { Score }
+import ./rules/trip { Trip }
 
 live captions = storage.slot("captions", false)
 live scores_by_leg = storage.slot("best-scores", Map<Text, Score>())
+live saved_ledger = storage.slot("flood", Ledger())
 
 pub live shows_captions = @captions.value
+pub live ledger = @saved_ledger.value
 pub live first_unpaddled_leg: Leg? = Leg.all.first_where(leg => best(leg) is none)
 
 pub fn toggle_captions() { @captions.set(not @shows_captions) }
@@ -19,3 +24,8 @@ pub fn record(leg: Leg, score: Score) {
     it[leg.name] = score
   })
 }
+
+// These two are refused if another tab has moved the run on.
+pub fn push_off(run: Run) -> Bool { @saved_ledger.change(it => it.push_off(run)) }
+
+pub fn record_run(run: Run, trip: Trip) -> Bool { @saved_ledger.change(it => it.record(run, trip)) }

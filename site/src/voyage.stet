@@ -4,8 +4,11 @@ import ./logbook
 import ./notices
 import ./rules/canoe { Pace, tick_ms }
 import ./rules/controls { Control, Controls }
+import ./rules/flood { Flood, parse_flood }
 import ./rules/legs { Leg }
+import ./rules/phrases { Phrase }
 import ./rules/river { River, Side }
+import ./rules/run { Run }
 import ./rules/score { Score }
 import ./rules/trip { Trip }
 import ./scene/bow { Stroke }
@@ -30,41 +33,61 @@ pub var is_paused = false
 var seed = 0
 var controls = Controls()
 
+// In the Flood, this is the run as it stands. Otherwise it's none, and the trip is down `leg`.
+pub var run: Run? = none
+
 pub live pace = @controls.pace()
 pub live is_afloat = @stage == :river and not @is_paused
+pub live is_night = @run is none and @leg == :night
+pub live phrases: List<Phrase> = if @run is none { @leg.phrases() } else { Phrase.all }
 
 // The address names the river, so that a link to it gives a friend the same rocks.
 task follow_link {
+  if router.query("flood") is some(number) { return open_flood(parse_flood(number) else return) }
   linked_leg = Leg.from_name(router.query("leg") else "") else return
   moor(linked_leg, (router.query("river") else "").to_int() else return)
 }
 
 pub fn choose(chosen: Leg) { moor(chosen, Random.below(100_000)) }
 
-pub fn start_over() { moor(@leg, @seed) }
+pub fn open_flood(flood: Flood) { moor_run(logbook.ledger.run_on(flood)) }
+
+pub fn start_over() {
+  if @run is some(run) { moor_run(run) } else { moor(@leg, @seed) }
+}
 
 fn moor(chosen: Leg, river_seed: Int) {
   @leg = chosen
   @seed = river_seed
+  @run = none
   load_canoe()
   @stage = :jetty
   router.replace("?leg={chosen.name}&river={river_seed}")
 }
 
+fn moor_run(run: Run) {
+  @run = run
+  load_canoe()
+  @stage = :jetty
+  router.replace("?flood={run.flood}")
+}
+
 pub fn leave() {
+  @run = none
   load_canoe()
   @stage = :title
   router.replace("?")
 }
 
 fn load_canoe() {
-  @trip = Trip(River(@leg, @seed))
+  @trip = if @run is some(run) { run.trip() } else { Trip(River(@leg, @seed)) }
   @camera = Camera {}
   @last_stroke = none
   notices.announce("")
 }
 
 pub fn push_off() {
+  if @run is some(run) and not logbook.push_off(run) { return open_flood(run.flood) }
   @stage = :river
   resume()
   warn_if_silent()
@@ -129,7 +152,7 @@ task birdsong {
   loop {
     await sleep(6s + 1s * Random.below(10))
     pan = F64(Random.below(19) - 9) / 10.0
-    tuning = if @leg == :night { 0.4 } else { 0.8 + F64(Random.below(5)) / 10.0 }
+    tuning = if @is_night { 0.4 } else { 0.8 + F64(Random.below(5)) / 10.0 }
     Speaker.play(Cue { sound: :bird, loudness: 0.03, pan, remoteness: 0.35, tuning }, 0.0)
   }
 }
@@ -160,13 +183,30 @@ task flow {
     }
 
     @camera.follow(@trip.canoe, unspent_ms / F64(tick_ms), frame_ms / 1000.0)
+    keep_run()
   }
 
   land()
 }
 
+// A lost pot is saved in the frame that shows it, so no reload is quick enough to get it back. Once
+// the last has gone, the run's outcome is settled, and there's nothing more to save.
+fn keep_run() {
+  before = @run else return
+  after = before.after(@trip)
+  if after == before { return }
+  if before.has_ended() or logbook.record_run(before, @trip) {
+    @run = after
+  } else {
+    open_flood(before.flood)
+  }
+}
+
 fn land() {
-  logbook.record(@leg, Score { pots: @trip.pots(), seconds: @trip.seconds() })
+  if @run is none {
+    logbook.record(@leg, Score { pots: @trip.pots(), seconds: @trip.seconds() })
+  }
+
   Speaker.play(Cue { sound: :welcome, loudness: 0.35, remoteness: 0.2 }, 0.0)
   @controls = Controls()
   @stage = :landing

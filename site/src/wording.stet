@@ -1,5 +1,6 @@
 // Puts the trip's facts into words.
 import ./rules/canoe { tick_ms }
+import ./rules/flood { reach_count }
 import ./rules/hazards { Danger, Lane, meter }
 import ./rules/lookout { Sighting }
 import ./rules/message { Delivery, Message }
@@ -16,6 +17,8 @@ pub fn village_of(message: Message, river: River) -> Text {
 pub fn clock(seconds: Int) -> Text { "{seconds / 60}:{(seconds % 60).zero_pad(2)}" }
 
 expect clock(59) == "0:59" and clock(125) == "2:05"
+
+pub fn reach_title(reach: Int) -> Text { "Reach {reach} of {reach_count}" }
 
 pub fn age_in_seconds(delivery: Delivery) -> F64 { F64(delivery.age_in_ticks() * tick_ms) / 1000.0 }
 

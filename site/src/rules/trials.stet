@@ -16,7 +16,13 @@ const hippo_delay_ticks = 11_000 / tick_ms
 // Getting under way takes 20 ticks more than drifting would, and one is allowed for rounding.
 const starting_delay_ticks = 21
 
-pub type Fault = hazard_count | no_animal | too_little_time | careful_hit | no_two_strokes | too_easy
+pub type Fault =
+  | hazard_count
+  | no_animal
+  | too_little_time
+  | careful_hit
+  | no_two_strokes
+  | too_easy
 
 // What's wrong with a reach, by the measures that README.md gives.
 pub fn fault_of(flood: Flood, reach: Reach) -> Fault? {

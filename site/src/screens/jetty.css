@@ -1,5 +1,7 @@
 .sheet { max-width: 60rem; }
 .advice { max-width: 48rem; margin: .4rem 0 0; font: 1.15rem / 1.4 var(--font-heading); }
+.rules { display: grid; grid-template-columns: 1fr 1fr; gap: .4rem 1.6rem; margin: 0; padding: 0; list-style: none; }
+.rules li { margin: 0; }
 .phrases { display: grid; grid-template-columns: repeat(4, 1fr); gap: .6rem; }
 
 .phrase {
@@ -30,6 +32,7 @@ footer { display: flex; flex-wrap: wrap; align-items: center; justify-content: e
 .keys { display: flex; flex-wrap: wrap; gap: .3rem .6rem; margin: 0 auto 0 0; color: var(--faded-ink); }
 
 @media (max-width: 700px) {
+  .rules { grid-template-columns: 1fr; }
   .phrases { grid-template-columns: 1fr 1fr; }
   .phrase b { font-size: 1.1rem; }
   .phrase:has(.badge) :global(svg) { display: none; }

@@ -1,10 +1,14 @@
-// The lesson before a leg.
+// The lesson before a leg, or a reach of the flood.
 import icons { Icon }
 import widgets/shortcuts { KeyCaps }
 import ../recital
+import ../rules/hazards { meter }
 import ../rules/legs { Leg, new_phrases }
 import ../rules/phrases { Phrase, beats_of }
+import ../rules/run { Run }
+import ../rules/trip { Trip }
 import ../voyage
+import ../wording { clock, reach_title }
 import ./captions { CaptionsButton }
 import ./notation { Beats }
 import ./practice { Practice }
@@ -23,33 +27,74 @@ pub view Jetty(leg: Leg) {
       <h1 tabindex="-1" autofocus>{leg.title}</h1>
       <p class="advice">{advice(leg)}</p>
     </header>
-    <section>
-      <h2>"Press a phrase to hear it"</h2>
-      <div class="phrases">
-        for phrase in leg.phrases() {
-          <PhraseCard phrase={phrase} is_new={leg != :dawn and new_phrases(leg).has(phrase)}/>
-        }
-      </div>
-      <p class="call">
-        <button on.click={recital.ring_bell()}>
-          <Icon name={icons.bell}/>"Hear the lookout's call"
-        </button>
-        <span>
-          "It means that you've just been seen. It comes with her message's first beat, however far off she is."
-        </span>
-      </p>
-    </section>
-    <Practice leg={leg}/>
-    <footer>
-      <p class="keys">
-        <span>"Tap " <KeyCaps keys="left"/> <KeyCaps keys="right"/> " for one stroke."</span>
-        <span>"Hold " <KeyCaps keys="up"/> " to hurry, " <KeyCaps keys="down"/> " to wait."</span>
-      </p>
-      <button class="ghost" on.click={voyage.leave()}>"All legs"</button>
-      <CaptionsButton/>
-      <button class="primary" on.click={voyage.push_off()}>"Push off"</button>
-    </footer>
+    <Lesson phrases={leg.phrases()} new={if leg == :dawn { [] } else { new_phrases(leg) }}/>
   </article>
+}
+
+pub view ReachJetty(run: Run, trip: Trip) {
+  <article class="sheet">
+    <header>
+      <p class="kicker">"The Flood · number {run.flood}"</p>
+      <h1 tabindex="-1" autofocus>{reach_title(run.reach())}</h1>
+      <p class="advice">
+        "You have " <b>{run.pots.with_noun("pot", "pots")}</b> ", and "
+        <b>{clock(trip.river.seconds_allowed())}</b> " to paddle {trip.river.length / meter} m."
+        if run.has_met_crest {
+          " The crest has had its pot on this reach, and takes no other."
+        }
+      </p>
+    </header>
+    if run.reach() == 1 { <FloodRules/> }
+    <Lesson phrases={Phrase.all} new={[]}/>
+  </article>
+}
+
+view FloodRules() {
+  <ul class="rules" aria-label="The flood's rules">
+    <li>
+      <b>"Five pots for five reaches."</b>
+      " Land the last with a pot to reach the sea. A lost pot stays lost, even if you turn back."
+    </li>
+    <li>
+      <b>"The rocks are under water."</b>
+      " You won't see one until you're on it, so you have only the drums to go by."
+    </li>
+    <li>
+      <b>"News goes stale."</b>
+      " Advice counts from where you were at the lookout's call. If a current moves you, take that stroke back."
+    </li>
+    <li>
+      <b>"The crest is behind you."</b>
+      " If the time runs out before you land, it takes one pot, once a reach. A pause stops the clock."
+    </li>
+  </ul>
+}
+
+view Lesson(phrases: List<Phrase>, new: List<Phrase>) {
+  <section>
+    <h2>"Press a phrase to hear it"</h2>
+    <div class="phrases">
+      for phrase in phrases { <PhraseCard phrase={phrase} is_new={new.has(phrase)}/> }
+    </div>
+    <p class="call">
+      <button on.click={recital.ring_bell()}>
+        <Icon name={icons.bell}/>"Hear the lookout's call"
+      </button>
+      <span>
+        "It means that you've just been seen. It comes with her message's first beat, however far off she is."
+      </span>
+    </p>
+  </section>
+  <Practice phrases={phrases}/>
+  <footer>
+    <p class="keys">
+      <span>"Tap " <KeyCaps keys="left"/> <KeyCaps keys="right"/> " for one stroke."</span>
+      <span>"Hold " <KeyCaps keys="up"/> " to hurry, " <KeyCaps keys="down"/> " to wait."</span>
+    </p>
+    <button class="ghost" on.click={voyage.leave()}>"All legs"</button>
+    <CaptionsButton/>
+    <button class="primary" on.click={voyage.push_off()}>"Push off"</button>
+  </footer>
 }
 
 view PhraseCard(phrase: Phrase, is_new: Bool) {

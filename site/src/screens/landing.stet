@@ -1,12 +1,13 @@
-// The end of a leg: how it went, and a map of it.
+// The end of a leg or a reach: how it went, and a map of it.
 import extra/zoomable { Zoom, Zoomable }
 import ../map/chart { Chart, map_width }
 import ../map/talk { Talk }
 import ../map/terrain { Terrain }
 import ../rules/legs { Leg }
+import ../rules/run { Run }
 import ../rules/trip { Trip, pots_aboard }
 import ../voyage
-import ../wording { clock }
+import ../wording { clock, reach_title }
 import ./gossip_list { GossipList }
 
 table greeting(pots: Int) -> Str {
@@ -17,6 +18,54 @@ table greeting(pots: Int) -> Str {
 }
 
 pub view Landing(leg: Leg, trip: Trip) {
+  <Account trip={trip} place={leg.landing} seconds={trip.seconds()} heading={greeting(trip.pots())}>
+    <button class="ghost" on.click={voyage.leave()}>"All legs"</button>
+    <button on.click={voyage.choose(leg)}>"Again, with new rocks"</button>
+    if leg.next() is some(next) {
+      <button class="primary" on.click={voyage.choose(next)}>"On to {next.title}"</button>
+    }
+  </Account>
+}
+
+pub view ReachLanding(run: Run, trip: Trip) {
+  landing = run.landings.last() else return
+
+  <Account
+    trip={trip}
+    place={reach_title(run.landings.size)}
+    seconds={landing.seconds}
+    heading={
+      if trip.pots() == trip.pots_at_jetty {
+        greeting(pots_aboard)
+      } else {
+        "The flood took its share."
+      }
+    }
+  >
+    <button class="ghost" on.click={voyage.leave()}>"All legs"</button>
+    if not run.has_ended() {
+      <button class="primary" on.click={voyage.open_flood(run.flood)}>
+        "On to reach {run.reach()}"
+      </button>
+    }
+  </Account>
+}
+
+// The children are the ways on from here.
+view Account(trip: Trip, place: Str, seconds: Int, heading: Str, children: view()) {
+  <article class="sheet">
+    <header>
+      <div>
+        <p class="kicker">"{place} · {trip.pots()} of {pots_aboard} pots · {clock(seconds)}"</p>
+        <h1 tabindex="-1" autofocus>{heading}</h1>
+      </div>
+      children()
+    </header>
+    <MapAndGossip trip={trip}/>
+  </article>
+}
+
+view MapAndGossip(trip: Trip) {
   // News that went wrong makes the best story, so the map opens on the first of that.
   var chosen: Int = trip.gossip.delivered.find_where(news => trip.verdict_on(news) != :good) else 0
 
@@ -28,29 +77,9 @@ pub view Landing(leg: Leg, trip: Trip) {
     @times_chosen += 1
   }
 
-  <article class="sheet">
-    <header>
-      <div>
-        <p class="kicker">
-          "{leg.landing} · {trip.pots()} of {pots_aboard} pots · {clock(trip.seconds())}"
-        </p>
-        <h1 tabindex="-1" autofocus>{greeting(trip.pots())}</h1>
-      </div>
-      <button class="ghost" on.click={voyage.leave()}>"All legs"</button>
-      <button on.click={voyage.choose(leg)}>"Again, with new rocks"</button>
-      if leg.next() is some(next) {
-        <button class="primary" on.click={voyage.choose(next)}>"On to {next.title}"</button>
-      }
-    </header>
-    <TripMap trip={trip} chosen={@chosen} on.choose={choose(value)}/>
-    <Legend/>
-    <GossipList
-      trip={trip}
-      chosen={@chosen}
-      times_chosen={@times_chosen}
-      on.choose={choose(value)}
-    />
-  </article>
+  <TripMap trip={trip} chosen={@chosen} on.choose={choose(value)}/>
+  <Legend/>
+  <GossipList trip={trip} chosen={@chosen} times_chosen={@times_chosen} on.choose={choose(value)}/>
 }
 
 view TripMap(trip: Trip, chosen: Int, on.choose: Int) {

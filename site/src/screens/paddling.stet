@@ -9,7 +9,7 @@ import ../rules/hazards { meter }
 import ../rules/phrases { beats_of }
 import ../rules/river { Side }
 import ../voyage
-import ../wording { clock }
+import ../wording { clock, reach_title }
 import ./captions { Captions, CaptionsButton }
 import ./notation { Beats }
 
@@ -39,7 +39,7 @@ pub view Paddling() {
       </button>
     </header>
     <ul class="reminder" aria-label="Phrases">
-      for phrase in voyage.leg.phrases() {
+      for phrase in voyage.phrases {
         <li>{phrase.name} <Beats beats={beats_of(phrase)}/></li>
       }
     </ul>
@@ -59,17 +59,22 @@ pub view Paddling() {
 
 view Progress() {
   live meters_left = max(0, voyage.trip.river.length - voyage.trip.canoe.along).ceil_div(meter)
+  live time: Text = if voyage.run is none {
+    clock(voyage.trip.seconds())
+  } else {
+    "{clock(voyage.trip.seconds_left())} left"
+  }
 
   <div class="progress">
-    <h1>{voyage.leg.title}</h1>
+    <h1>
+      if voyage.run is some(run) { {reach_title(run.reach())} } else { {voyage.leg.title} }
+    </h1>
     <progress
       aria-label="Distance paddled"
       max={voyage.trip.river.length}
       value={voyage.trip.canoe.along}
     ></progress>
-    <p>
-      "{@meters_left} m to go · {voyage.trip.pots().with_noun("pot", "pots")} · {clock(voyage.trip.seconds())}"
-    </p>
+    <p>"{@meters_left} m to go · {voyage.trip.pots().with_noun("pot", "pots")} · {@time}"</p>
   </div>
 }
 

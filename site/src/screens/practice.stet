@@ -1,7 +1,6 @@
 // Two ways to practice at the jetty: playing the drums, and telling messages apart by ear.
 import ../logbook
 import ../recital
-import ../rules/legs { Leg }
 import ../rules/phrases { Beat, Phrase, decode, encode }
 import ../wording { spoken }
 import ./notation { Beats }
@@ -16,10 +15,10 @@ const quiz_messages: List<List<Phrase>> = [
   [:hippo, :wait],
 ]
 
-pub view Practice(leg: Leg) {
+pub view Practice(phrases: List<Phrase>) {
   <div class="practice">
     <Drums/>
-    <Quiz messages={quiz_messages.filter(words => words.all(word => leg.phrases().has(word)))}/>
+    <Quiz messages={quiz_messages.filter(words => words.all(word => phrases.has(word)))}/>
   </div>
 }
 

@@ -1,0 +1,79 @@
+// These play the Flood on the page. Flood 7's first three reaches each begin with a reef.
+import test_tabs { css, open_tab, wait }
+import ./helpers {
+  SilentSpeaker, bump_once, first_jetty, jetty_of, open_flood, open_kept_run, paddle_reach,
+  second_jetty,
+}
+import ./sound/speaker { Speaker }
+
+with test_tabs, Speaker = SilentSpeaker {}
+
+test "a link opens the first jetty, which teaches all eight phrases and the rules" {
+  tab = open_flood(7)
+  expect jetty_of(tab) == first_jetty and tab.texts(css(".kicker")) == ["The Flood · number 7"]
+  expect tab.count(css(".phrase")) == 8 and tab.count(css(".rules li")) == 4
+  expect tab.count(css(".answers button")) == 7 and tab.is_visible("Hear the lookout's call")
+  tab.click("Push off")
+  expect tab.count(css(".reminder li")) == 8
+  expect tab.texts(css(".progress h1, .progress p"))
+    == ["Reach 1 of 5", "390 m to go · 5 pots · 1:57 left"]
+}
+
+test "a flood's number is from 0 to 99999, and any other value opens the title screen" {
+  for value in ["100000", "-1", "x", "", "7.5"] {
+    expect open_tab("/?flood={value}").texts(css("h1")) == ["The Drums Say Left"]
+  }
+
+  for flood in [0, 99_999] {
+    expect open_flood(flood).texts(css(".kicker")) == ["The Flood · number {flood}"]
+  }
+}
+
+test "holding Wait costs one pot as the time runs out, and a pause costs no time" {
+  set_time_limit(180s)
+  tab = open_kept_run([5], 5)
+  tab.click("Push off")
+  tab.key_down("down")
+  wait(10500ms)
+  tab.press("p")
+  wait(60s)
+  expect tab.texts(css(".progress p")) == ["438 m to go · 5 pots · 2:03 left"]
+  tab.press("p")
+  tab.key_up("down")
+  tab.key_down("down")
+  wait(122s)
+  expect tab.texts(css(".progress p")) == ["390 m to go · 5 pots · 0:01 left"]
+  wait(1s)
+  expect tab.texts(css(".progress p")) == ["389 m to go · 4 pots · 0:00 left"]
+  expect tab.texts(css(".notice span")) == ["Time's up. The crest sweeps a pot away."]
+  wait(40s)
+  expect tab.count(css(".scene .pot")) == 4
+  expect Speaker.play.calls.count(call => call.args.cue.sound == :breaker) == 1
+  tab.press("p")
+  tab.click("Back to the jetty")
+  expect jetty_of(tab)
+    == second_jetty(4) + " The crest has had its pot on this reach, and takes no other."
+}
+
+test "a landing has the map and the gossip, and leads on to the next jetty, as a reload does" {
+  set_time_limit(240s)
+  tab = open_flood(7)
+  paddle_reach(tab, 1, bumps: 1)
+  expect tab.texts(css("header .kicker")) == ["Reach 1 of 5 · 4 of 5 pots · 1:03"]
+  expect tab.count(css(".map .rock")) == 13 and tab.count(css(".mishap")) == 1
+  expect tab.count(css(".story")) == 1 and tab.stored(:local, "best-scores") is none
+  if each(true, false) { tab.click("On to reach 2") } else { tab.reload() }
+  expect jetty_of(tab) == second_jetty(4) and tab.count(css(".rules")) == 0
+}
+
+test "a lost pot stays lost when the browser won't save" {
+  set_time_limit(120s)
+  tab = open_kept_run([4], 4)
+  tab.set_storage_full(true)
+  for pots in [3, 2] {
+    bump_once(tab)
+    tab.press("p")
+    tab.click("Back to the jetty")
+    expect jetty_of(tab) == second_jetty(pots)
+  }
+}
