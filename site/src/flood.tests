@@ -1,9 +1,10 @@
 // These play the Flood on the page. Flood 7's first three reaches each begin with a reef.
-import test_tabs { css, open_tab, wait }
+import test_tabs { becomes_true, css, open_tab, wait }
 import ./helpers {
-  SilentSpeaker, bump_once, first_jetty, jetty_of, open_flood, open_kept_run, paddle_reach,
-  second_jetty,
+  SilentSpeaker, afloat, meters_left, bump_once, first_jetty, jetty_of, open_flood, open_kept_run,
+  paddle_reach, second_jetty,
 }
+import ./map/chart { midstream }
 import ./sound/speaker { Speaker }
 
 with test_tabs, Speaker = SilentSpeaker {}
@@ -27,6 +28,32 @@ test "a flood's number is from 0 to 99999, and any other value opens the title s
   for flood in [0, 99_999] {
     expect open_flood(flood).texts(css(".kicker")) == ["The Flood · number {flood}"]
   }
+}
+
+// The first reef is at 72 m on flood 7, and at 50 m on dawn.
+test "a rock 2 m ahead looms on dawn, but in a flood nothing shows until it's reached" {
+  on_dawn = afloat()
+  while meters_left(on_dawn) > 240 - 48 { wait(100ms) }
+  expect on_dawn.count(css(".scene .rock")) == 2 and on_dawn.count(css(".scene .pot")) == 5
+  on_dawn.press("p")
+
+  tab = open_flood(7)
+  tab.set_frame_rate(10)
+  tab.click("Push off")
+  while tab.count(css(".scene .pot")) == 5 {
+    expect tab.count(css(".scene .rock, .scene .foam")) == 0
+    wait(100ms)
+  }
+
+  expect meters_left(tab) == 390 - 72 and tab.count(css(".scene .rock")) == 3
+}
+
+test "a flood's animals still loom out of the fog" {
+  set_time_limit(120s)
+  tab = open_kept_run([5], 5)
+  tab.click("Push off")
+  expect becomes_true(45s, () => tab.count(css(".scene .hippo")) == 1)
+  expect meters_left(tab) > 442 - 147
 }
 
 test "holding Wait costs one pot as the time runs out, and a pause costs no time" {
@@ -61,9 +88,23 @@ test "a landing has the map and the gossip, and leads on to the next jetty, as a
   paddle_reach(tab, 1, bumps: 1)
   expect tab.texts(css("header .kicker")) == ["Reach 1 of 5 · 4 of 5 pots · 1:03"]
   expect tab.count(css(".map .rock")) == 13 and tab.count(css(".mishap")) == 1
+  expect tab.count(css(".map .crest")) == 0
   expect tab.count(css(".story")) == 1 and tab.stored(:local, "best-scores") is none
   if each(true, false) { tab.click("On to reach 2") } else { tab.reload() }
   expect jetty_of(tab) == second_jetty(4) and tab.count(css(".rules")) == 0
+}
+
+// She waits for 118 seconds, so the crest finds her in midstream at 46.8 of the 390 meters.
+test "the map marks where the crest came" {
+  set_time_limit(240s)
+  tab = open_flood(7)
+  tab.click("Push off")
+  tab.press_in("Wait", "enter")
+  wait(118s)
+  tab.press_in("Hurry", "enter")
+  while tab.count(css(".map")) == 0 { wait(10s) }
+  expect tab.attribute(css(".map .crest"), "transform")
+    == "translate(177.2 {midstream(177.2).to_fixed(1)})"
 }
 
 test "a lost pot stays lost when the browser won't save" {

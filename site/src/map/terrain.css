@@ -10,6 +10,8 @@
 .hippo { fill: #7d6a7c; }
 .face { stroke: #221b24; stroke-width: 3.5; stroke-linecap: round; }
 .mishap { fill: #ffcb3d; stroke: #a82a14; stroke-width: 2; stroke-linejoin: round; }
+.crest { fill: #1d5f94; stroke: #fff; stroke-width: 3; stroke-linejoin: round; paint-order: stroke; }
+.crest text { font: italic 600 14px var(--font-heading); text-anchor: middle; }
 .drummer { fill: #6b4226; }
 .drummer text { font: 600 16px var(--font-heading); text-anchor: middle; }
 .bank-name { fill: var(--faded-ink); font: italic 14px var(--font-heading); }

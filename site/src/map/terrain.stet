@@ -21,6 +21,7 @@ pub view Terrain(trip: Trip, chart: Chart) {
       <path d="M0-13l3 7 8-3-4 7 7 4-8 2 2 9-7-6-6 7v-9l-9-1 7-5-5-7 9 2z"/>
     </g>
   }
+  if trip.crest is :met(place) { <CrestMark at={chart.point(place.along, place.across)}/> }
   <path
     class="canoe"
     transform="translate({chart.point(trip.canoe.along, trip.canoe.across).text()})"
@@ -47,6 +48,13 @@ view CurrentMark(chart: Chart, current: Current) {
     transform="translate({chart.point(current.along).text()}) scale(1 {current.toward.sign})"
     d="M-7-48l7 8 7-8m-14 22l7 8 7-8m-14 22l7 8 7-8m-14 22l7 8 7-8m-14 22l7 8 7-8"
   />
+}
+
+view CrestMark(at: Point) {
+  <g class="crest" transform="translate({at.text()})">
+    <path d="M-16 9q7-2 9-11 3-11 13-11 8 0 10 8-7-4-10 1-2 9 10 13z"/>
+    <text y="-18">"the crest"</text>
+  </g>
 }
 
 view DrumMark(chart: Chart, drum: Drum) {

@@ -57,7 +57,8 @@ pub type Survey { river: River, names: List<Text> }
 // The first lookout says "clear" while the canoe gets under way.
 pub fn Survey.new(take names: List<Text>) -> Survey {
   drums: List<Drum> = [Drum { along: 0, bank: :left, village: none }]
-  var survey = Survey { river: River { length: 0, sight, rest_ms, drums }, names }
+  river = River { length: 0, sight, rest_ms, drums, has_sunken_rocks: true }
+  var survey = Survey { river, names }
   survey.add_water(1)
   survey
 }

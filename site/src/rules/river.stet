@@ -29,6 +29,7 @@ pub data River {
   hazards: List<Hazard> = [],
   currents: List<Current> = [],
   drums: List<Drum> = [],
+  has_sunken_rocks: Bool = false,
 }
 
 pub fn River.new(leg: Leg, seed: Int) -> River {

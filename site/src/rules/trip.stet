@@ -82,6 +82,11 @@ pub fn Trip.seconds(self) -> Int { @ticks * tick_ms / 1000 }
 // This reaches 0 just as the crest comes.
 pub fn Trip.seconds_left(self) -> Int { max(0, @river.seconds_allowed() - @seconds()) }
 
+// Whether the hazard can be seen from the canoe, fog allowing.
+pub fn Trip.shows(self, hazard: Hazard) -> Bool {
+  not @river.has_sunken_rocks or hazard.danger is not :rock(_) or hazard.along <= @canoe.along
+}
+
 pub fn Trip.verdict_on(self, news: Delivery) -> Verdict { news.verdict(@hazards) }
 
 // The index of the latest waypoint in the route, as it stood after that many ticks.

@@ -28,7 +28,7 @@ pub view Scene(trip: Trip, camera: Camera, stroke: Stroke?, is_night: Bool) {
       <Rings trip={trip}/>
       <Currents camera={camera} currents={trip.river.currents}/>
       <Reeds camera={camera}/>
-      <Hazards camera={camera} hazards={trip.hazards}/>
+      <Hazards camera={camera} trip={trip}/>
       <Bow camera={camera} pots={trip.pots()} stroke={stroke} has_lantern={is_night}/>
     </svg>
     for _ in 0..4 { <div class="wisp"></div> }

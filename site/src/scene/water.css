@@ -1,6 +1,7 @@
 .crest { fill: var(--glow); opacity: .5; }
 .trough { fill: #06181d; opacity: .2; }
 .foam { fill: var(--glow); opacity: .6; }
+.sunken { opacity: .7; transform: scaleY(.4); }
 .reeds { fill: var(--shore); }
 
 .current {

@@ -1,6 +1,7 @@
 // The water around the bow, and what looms out of it. Shapes are drawn in centimeters.
-import ../rules/hazards { Hazard, lane_width }
+import ../rules/hazards { lane_width }
 import ../rules/river { Current }
+import ../rules/trip { Trip }
 import ./camera { Camera, ease, in_meters, scatter }
 
 const ripple_spacing = 0.55
@@ -99,14 +100,14 @@ pub view Currents(camera: Camera, currents: [Current]) {
   }
 }
 
-pub view Hazards(camera: Camera, hazards: [Hazard]) {
-  for i, hazard in hazards key i {
+pub view Hazards(camera: Camera, trip: Trip) {
+  for i, hazard in trip.hazards key i {
     // The canoe stops with its bow at the hazard's edge, so the hazard is drawn a little beyond.
     along = in_meters(hazard.along) + 0.5
-    if (along - camera.along).abs() > 8.0 { continue }
+    if (along - camera.along).abs() > 8.0 or not trip.shows(hazard) { continue }
     match hazard.danger {
       :rock(lane) => <InFog camera={camera} along={along} across={in_meters(lane * lane_width)}>
-        <Rock is_mirrored={i % 2 == 0}/>
+        <g class.sunken={trip.river.has_sunken_rocks}><Rock is_mirrored={i % 2 == 0}/></g>
       </InFog>
       :crocodile => <InFog
         camera={camera}
