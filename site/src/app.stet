@@ -1,5 +1,6 @@
 import ./keys
 import ./scene/scene { Scene }
+import ./screens/ending { Ending }
 import ./screens/jetty { Jetty, ReachJetty }
 import ./screens/landing { Landing, ReachLanding }
 import ./screens/paddling { Paddling }
@@ -34,6 +35,7 @@ view Page() {
       } else {
         <Landing leg={voyage.leg} trip={voyage.trip}/>
       }
+      :ending => if voyage.run is some(run) { <Ending run={run} trip={voyage.trip}/> }
     }
   </main>
 }

@@ -29,3 +29,5 @@ pub fn record(leg: Leg, score: Score) {
 pub fn push_off(run: Run) -> Bool { @saved_ledger.change(it => it.push_off(run)) }
 
 pub fn record_run(run: Run, trip: Trip) -> Bool { @saved_ledger.change(it => it.record(run, trip)) }
+
+pub fn forget_ended_run() { @saved_ledger.change(it => it.forget_ended()) }

@@ -4,7 +4,7 @@ import ./logbook
 import ./notices
 import ./rules/canoe { Pace, tick_ms }
 import ./rules/controls { Control, Controls }
-import ./rules/flood { Flood, parse_flood }
+import ./rules/flood { Flood, flood_count, parse_flood }
 import ./rules/legs { Leg }
 import ./rules/phrases { Phrase }
 import ./rules/river { River, Side }
@@ -22,7 +22,7 @@ const longest_frame_ms = 250.0
 // Each sound is played this long after its tick, so that the rhythm doesn't depend on the frames.
 const sound_lag_ms = 40.0
 
-pub type Stage = title | jetty | river | landing
+pub type Stage = title | jetty | river | landing | ending
 
 pub var stage = Stage.title
 pub var leg = Leg.dawn
@@ -50,6 +50,14 @@ task follow_link {
 
 pub fn choose(chosen: Leg) { moor(chosen, Random.below(100_000)) }
 
+// A new flood is neither the one just paddled nor the kept run's, which would be continued.
+pub fn choose_flood() {
+  loop {
+    flood = Random.below(flood_count)
+    if flood != @run?.flood and flood != logbook.ledger.kept?.flood { return open_flood(flood) }
+  }
+}
+
 pub fn open_flood(flood: Flood) { moor_run(logbook.ledger.run_on(flood)) }
 
 pub fn start_over() {
@@ -68,8 +76,13 @@ fn moor(chosen: Leg, river_seed: Int) {
 fn moor_run(run: Run) {
   @run = run
   load_canoe()
-  @stage = :jetty
+  if run.has_ended() { end_run() } else { @stage = :jetty }
   router.replace("?flood={run.flood}")
+}
+
+fn end_run() {
+  logbook.forget_ended_run()
+  @stage = :ending
 }
 
 pub fn leave() {
@@ -209,5 +222,5 @@ fn land() {
 
   Speaker.play(Cue { sound: :welcome, loudness: 0.35, remoteness: 0.2 }, 0.0)
   @controls = Controls()
-  @stage = :landing
+  if @run is some(run) and run.has_ended() { end_run() } else { @stage = :landing }
 }

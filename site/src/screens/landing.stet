@@ -43,11 +43,7 @@ pub view ReachLanding(run: Run, trip: Trip) {
     }
   >
     <button class="ghost" on.click={voyage.leave()}>"All legs"</button>
-    if not run.has_ended() {
-      <button class="primary" on.click={voyage.open_flood(run.flood)}>
-        "On to reach {run.reach()}"
-      </button>
-    }
+    <button class="primary" on.click={voyage.open_flood(run.flood)}>"On to reach {run.reach()}"</button>
   </Account>
 }
 
@@ -65,7 +61,7 @@ view Account(trip: Trip, place: Str, seconds: Int, heading: Str, children: view(
   </article>
 }
 
-view MapAndGossip(trip: Trip) {
+pub view MapAndGossip(trip: Trip) {
   // News that went wrong makes the best story, so the map opens on the first of that.
   var chosen: Int = trip.gossip.delivered.find_where(news => trip.verdict_on(news) != :good) else 0
 

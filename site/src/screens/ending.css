@@ -1,0 +1,10 @@
+header { display: grid; justify-items: center; align-content: start; gap: .6rem; padding: 4vh .75rem 1rem; color: var(--on-fog); text-align: center; }
+header p { margin: 0; color: inherit; }
+h1 { margin: 0; outline: none; font-size: clamp(1.8rem, 4vw, 3rem); line-height: 1.1; }
+.summary { font: italic 1.25rem / 1.4 var(--font-heading); text-wrap: balance; }
+.choices { display: flex; flex-wrap: wrap; justify-content: center; gap: .5rem; }
+
+.sheet { max-width: 76rem; gap: .7rem; }
+.sheet:not(:has(h2)) { max-width: 34rem; }
+.reaches { width: 100%; max-width: 30rem; margin: 0 auto; }
+.total { margin: .5rem 0 0; font: 1.15rem var(--font-heading); text-align: center; }
