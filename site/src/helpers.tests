@@ -98,6 +98,9 @@ pub fn open_kept_run(landed_with: [Int], pots: Int) -> BrowserTab {
 // A jetty's heading, and its pots and time.
 pub fn jetty_of(tab: BrowserTab) -> Text { tab.texts(css("h1, .advice")).join(". ") }
 
+// What the title screen says of the Flood, and what it offers.
+pub fn flood_card(tab: BrowserTab) -> List<Text> { tab.texts(css(".flood small, .flood button")) }
+
 // These are flood 7's.
 pub const first_jetty = "Reach 1 of 5. You have 5 pots, and 1:57 to paddle 390 m."
 

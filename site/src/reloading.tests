@@ -1,6 +1,6 @@
 // These need the real speaker, since a page that's being reloaded can't reach a test's fake one.
 import test_tabs { css }
-import ./helpers { bump_once, first_jetty, jetty_of, open_kept_run, second_jetty }
+import ./helpers { bump_once, first_jetty, flood_card, jetty_of, open_kept_run, second_jetty }
 
 with test_tabs
 
@@ -37,4 +37,6 @@ test "with no pot left, reloading or turning back ends the run" {
   expect tab.count(css(".map, .scene .pot")) == 0
   tab.reload()
   expect jetty_of(tab) == first_jetty
+  tab.click("All legs")
+  expect flood_card(tab) == ["Best: 2 reaches in 4:00", "Start a new flood"]
 }

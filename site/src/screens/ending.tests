@@ -1,6 +1,7 @@
 import test_tabs { css }
 import ../helpers {
-  SilentSpeaker, bump_once, first_jetty, jetty_of, open_flood, open_kept_run, paddle_reach,
+  SilentSpeaker, bump_once, first_jetty, flood_card, jetty_of, open_flood, open_kept_run,
+  paddle_reach,
 }
 import ../sound/speaker { Speaker }
 
@@ -18,6 +19,8 @@ test "with no pots left, the run ends at that reach's landing" {
   expect tab.texts(css(".choices button")) == ["All legs", "The same flood again", "A new flood"]
   tab.click("The same flood again")
   expect jetty_of(tab) == first_jetty and tab.address() == "/?flood=7"
+  tab.click("All legs")
+  expect flood_card(tab) == ["Best: 2 reaches in 4:00", "Start a new flood"]
 }
 
 test "a run can end before any landing, and a new flood has another number" {
@@ -45,4 +48,7 @@ test "five reaches in order, with a pot to spare, reach the sea" {
   expect tab.texts(css(".reaches tbody tr, .total"))
     == ["1 4 1:03", "2 3 1:15", "3 3 1:33", "4 2 1:34", "5 1 1:54", "Total time 7:19"]
   expect tab.is_visible("The map of reach 5") and tab.count(css(".map .mishap")) == 1
+  tab.click("All legs")
+  expect flood_card(tab) == ["Best: the sea, with 1 pot in 7:19", "Start a new flood"]
+  expect tab.texts(css("nav small")) == List.filled(4, "Not yet paddled")
 }

@@ -1,5 +1,6 @@
 .sheet { max-width: 60rem; }
 .advice { max-width: 48rem; margin: .4rem 0 0; font: 1.15rem / 1.4 var(--font-heading); }
+.warning-note { margin: .3rem 0 0; color: var(--primary-text); font-weight: 600; }
 .rules { display: grid; grid-template-columns: 1fr 1fr; gap: .4rem 1.6rem; margin: 0; padding: 0; list-style: none; }
 .rules li { margin: 0; }
 .phrases { display: grid; grid-template-columns: repeat(4, 1fr); gap: .6rem; }

@@ -1,6 +1,7 @@
 // The lesson before a leg, or a reach of the flood.
 import icons { Icon }
 import widgets/shortcuts { KeyCaps }
+import ../logbook
 import ../recital
 import ../rules/hazards { meter }
 import ../rules/legs { Leg, new_phrases }
@@ -43,6 +44,9 @@ pub view ReachJetty(run: Run, trip: Trip) {
           " The crest has had its pot on this reach, and takes no other."
         }
       </p>
+      if logbook.ledger.unfinished() is some(kept) and kept.flood != run.flood {
+        <p class="warning-note">"Pushing off gives up your run of flood {kept.flood}."</p>
+      }
     </header>
     if run.reach() == 1 { <FloodRules/> }
     <Lesson phrases={Phrase.all} new={[]}/>
@@ -61,7 +65,7 @@ view FloodRules() {
     </li>
     <li>
       <b>"News goes stale."</b>
-      " Advice counts from where you were at the lookout's call. If a current moves you, take that stroke back."
+      " Act once on each message, counting from where you were at the lookout's call. If a current moves you, take that stroke back."
     </li>
     <li>
       <b>"The crest is behind you."</b>

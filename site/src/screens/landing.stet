@@ -23,6 +23,8 @@ pub view Landing(leg: Leg, trip: Trip) {
     <button on.click={voyage.choose(leg)}>"Again, with new rocks"</button>
     if leg.next() is some(next) {
       <button class="primary" on.click={voyage.choose(next)}>"On to {next.title}"</button>
+    } else {
+      <button class="primary" on.click={voyage.choose_flood()}>"On to The Flood"</button>
     }
   </Account>
 }

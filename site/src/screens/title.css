@@ -31,7 +31,7 @@ nav button {
 }
 
 nav button:hover { translate: 0 -3px; }
-nav b { font: 600 clamp(1rem, 1.6vw, 1.2rem) var(--font-heading); }
+nav b, .flood b { font: 600 clamp(1rem, 1.6vw, 1.2rem) var(--font-heading); }
 
 .hour {
   margin-bottom: .4rem;
@@ -42,6 +42,24 @@ nav b { font: 600 clamp(1rem, 1.6vw, 1.2rem) var(--font-heading); }
   letter-spacing: .18em;
   text-transform: uppercase;
 }
+
+.flood {
+  display: flex;
+  flex-wrap: wrap;
+  align-items: center;
+  justify-content: center;
+  gap: .4rem .6rem;
+  width: 100%;
+  max-width: 80rem;
+  padding: .55rem .9rem;
+  border-radius: var(--radius);
+  background: var(--paper);
+  box-shadow: 0 4px 18px #0003;
+  color: var(--ink);
+}
+
+.flood div { display: flex; flex: 1 1 16rem; flex-wrap: wrap; align-items: baseline; gap: 0 .8rem; text-align: left; }
+.flood button { height: auto; min-height: 2.25rem; white-space: normal; }
 
 /* The canoe shows between the second leg and the third. */
 @media (min-width: 760px) {

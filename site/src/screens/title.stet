@@ -1,6 +1,8 @@
-// The first screen, with a choice of legs.
+// The first screen, with a choice of legs, and the Flood.
 import ../logbook
+import ../rules/flood { reach_count }
 import ../rules/legs { Leg }
+import ../rules/run { Outcome }
 import ../voyage
 import ../wording { clock }
 
@@ -33,5 +35,35 @@ pub view Title() {
         </button>
       }
     </nav>
+    <FloodCard/>
   </div>
+}
+
+view FloodCard() {
+  <section class="flood" aria-label="The Flood">
+    <div>
+      <b>"The Flood"</b>
+      <small class="muted">
+        if logbook.ledger.best is some(best) {
+          "Best: {in_words(best)}"
+        } else {
+          "Five reaches to the sea, with five pots for them all"
+        }
+      </small>
+    </div>
+    if logbook.ledger.unfinished() is some(run) {
+      <button class="primary" on.click={voyage.open_flood(run.flood)}>
+        "Continue flood {run.flood}, reach {run.reach()}, with {run.pots.with_noun("pot", "pots")}"
+      </button>
+    }
+    <button on.click={voyage.choose_flood()}>"Start a new flood"</button>
+  </section>
+}
+
+fn in_words(best: Outcome) -> Text {
+  if best.reaches == reach_count {
+    "the sea, with {best.pots.with_noun("pot", "pots")} in {clock(best.seconds)}"
+  } else {
+    "{best.reaches.with_noun("reach", "reaches")} in {clock(best.seconds)}"
+  }
 }
