@@ -1,8 +1,8 @@
 // These play the Flood on the page. Flood 7's first three reaches each begin with a reef.
 import test_tabs { becomes_true, css, open_tab, wait }
 import ./helpers {
-  SilentSpeaker, afloat, meters_left, bump_once, first_jetty, jetty_of, open_flood, open_kept_run,
-  paddle_reach, second_jetty,
+  SilentSpeaker, afloat, meters_left, bump_once, first_jetty, flood_card, jetty_of, open_flood,
+  open_kept_run, paddle_reach, second_jetty,
 }
 import ./map/chart { midstream }
 import ./sound/speaker { Speaker }
@@ -117,4 +117,46 @@ test "a lost pot stays lost when the browser won't save" {
     tab.click("Back to the jetty")
     expect jetty_of(tab) == second_jetty(pots)
   }
+}
+
+test "a pot that's lost in one tab is lost in the others, at the jetty, paused or under way" {
+  set_time_limit(120s)
+  first = open_kept_run([4], 4)
+  (moored, paused, under_way) = (open_flood(7), open_flood(7), open_flood(7))
+  for tab in [paused, under_way] { tab.click("Push off") }
+  paused.press("p")
+  under_way.press_in("Wait", "enter")
+  bump_once(first)
+  for tab in [moored, paused, under_way] { expect jetty_of(tab) == second_jetty(3) }
+  expect first.texts(css(".progress p")) == ["366 m to go · 3 pots · 2:01 left"]
+
+  under_way.click("Push off")
+  expect under_way.count(css(".control[aria-pressed=true]")) == 0
+  expect flood_card(open_tab("/"))[1] == "Continue flood 7, reach 2, with 3 pots"
+}
+
+test "two tabs that hit the same reef at once lose a pot between them" {
+  set_time_limit(120s)
+  tabs = [open_kept_run([4], 4), open_flood(7)]
+  for tab in tabs { tab.click("Push off") }
+  wait(21s)
+  expect tabs.map(tab => tab.count(css(".scene .pot"))) == [3, 3]
+  expect flood_card(open_tab("/"))[1] == "Continue flood 7, reach 2, with 3 pots"
+}
+
+test "a run that another tab replaces doesn't come back" {
+  tab = open_kept_run([4], 3)
+  for step in ["Push off", "Pause"] { tab.click(step) }
+  open_flood(8).click("Push off")
+  expect jetty_of(tab) == first_jetty
+  expect flood_card(open_tab("/"))[1] == "Continue flood 8, reach 1, with 5 pots"
+}
+
+test "a canoe with no pots paddles on, even if another tab is told that the run has ended" {
+  set_time_limit(120s)
+  tab = open_kept_run([1], 1)
+  bump_once(tab)
+  expect open_flood(7).texts(css("h1")) == ["The river has had all the honey."]
+  wait(5s)
+  expect tab.texts(css(".progress h1")) == ["Reach 2 of 5"] and meters_left(tab) < 360
 }

@@ -48,6 +48,20 @@ task follow_link {
   moor(linked_leg, (router.query("river") else "").to_int() else return)
 }
 
+// If another tab moves the run on or replaces it, this one goes where a reload would take it.
+task follow_other_tabs {
+  restart on logbook.ledger.kept
+
+  seen = @run else return
+  is_behind = match @stage {
+    :jetty => logbook.ledger.run_on(seen.flood) != seen
+    :river => logbook.ledger.kept != seen and not seen.has_ended()
+    else => false
+  }
+
+  if is_behind { open_flood(seen.flood) }
+}
+
 pub fn choose(chosen: Leg) { moor(chosen, Random.below(100_000)) }
 
 // A new flood is neither the one just paddled nor the kept run's, which would be continued.
@@ -96,6 +110,7 @@ fn load_canoe() {
   @trip = if @run is some(run) { run.trip() } else { Trip(River(@leg, @seed)) }
   @camera = Camera {}
   @last_stroke = none
+  @controls = Controls()
   notices.announce("")
 }
 
