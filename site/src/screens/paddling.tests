@@ -1,6 +1,6 @@
 import random
 import test_tabs { BrowserTab, becomes_true, css, open_tab, wait }
-import ../helpers { SilentSpeaker, afloat, meters_left }
+import ../helpers { SilentSpeaker, afloat, meters_left, open_kept_run }
 import ../sound/speaker { Speaker }
 
 with test_tabs, Speaker = SilentSpeaker {}
@@ -303,7 +303,7 @@ const screen_sizes = [
 
 test "on any screen, the buttons stay put, and all that a trip shows fits without overlapping" {
   set_time_limit(120s)
-  tab = open_tab("/?leg=dusk&river=3")
+  tab = if each(true, false) { open_tab("/?leg=dusk&river=3") } else { open_kept_run([5], 5) }
   tab.set_frame_rate(4)
   tab.click("Push off")
   buttons_at_first = screen_sizes.map(((width, height)) => {
