@@ -21,6 +21,7 @@ view Page() {
       camera={voyage.camera}
       stroke={voyage.last_stroke}
       is_night={voyage.is_night}
+      is_at_sea={voyage.is_at_sea}
     />
     match voyage.stage {
       :title => <Title/>

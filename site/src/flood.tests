@@ -1,4 +1,4 @@
-// These play the Flood on the page. Flood 7's first three reaches each begin with a reef.
+// These play the Flood on the page.
 import test_tabs { becomes_true, css, open_tab, wait }
 import ./helpers {
   SilentSpeaker, afloat, meters_left, bump_once, first_jetty, flood_card, jetty_of, open_flood,
@@ -156,7 +156,7 @@ test "a canoe with no pots paddles on, even if another tab is told that the run 
   set_time_limit(120s)
   tab = open_kept_run([1], 1)
   bump_once(tab)
-  expect open_flood(7).texts(css("h1")) == ["The river has had all the honey."]
+  expect open_flood(7).texts(css("h1")) == ["Out of honey"]
   wait(5s)
   expect tab.texts(css(".progress h1")) == ["Reach 2 of 5"] and meters_left(tab) < 360
 }

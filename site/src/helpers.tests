@@ -108,7 +108,7 @@ pub fn second_jetty(pots: Int) -> Text {
   "Reach 2 of 5. You have {pots} pots, and 2:13 to paddle 442 m."
 }
 
-// Pushes off, and hurries into the first hazard, which has to be a reef or a hippo.
+// Pushes off, and hurries on without steering until a pot breaks.
 pub fn bump_once(tab: BrowserTab) {
   tab.click("Push off")
   pots = tab.count(css(".scene .pot"))
@@ -139,7 +139,9 @@ pub fn paddle_reach(tab: BrowserTab, reach: Reach, bumps: Int = 0) {
     } else if way != lane and bumps_left > 0 {
       bumps_left -= 1
     } else {
-      for _ in 0..(way - lane).abs() { tab.press(if way < lane { "left" } else { "right" }) }
+      for _ in 0..(way - lane).abs() {
+        tab.press(if way < lane { "left" } else { "right" })
+      }
     }
 
     lane = way

@@ -13,7 +13,7 @@ import ./rules/score { Score }
 import ./rules/trip { Trip }
 import ./scene/bow { Stroke }
 import ./scene/camera { Camera }
-import ./sound/cues { Cue, cue_for }
+import ./sound/cues { Cue, cue_for, sea_music }
 import ./sound/speaker { Speaker }
 
 // A frame that takes longer than this slows the river down, so that a stall can't wreck the canoe.
@@ -39,6 +39,7 @@ pub var run: Run? = none
 pub live pace = @controls.pace()
 pub live is_afloat = @stage == :river and not @is_paused
 pub live is_night = @run is none and @leg == :night
+pub live is_at_sea = @run is some(run) and run.has_reached_sea()
 pub live phrases: List<Phrase> = if @run is none { @leg.phrases() } else { Phrase.all }
 
 // The address names the river, so that a link to it gives a friend the same rocks.
@@ -236,6 +237,10 @@ fn land() {
   }
 
   Speaker.play(Cue { sound: :welcome, loudness: 0.35, remoteness: 0.2 }, 0.0)
+  if @is_at_sea {
+    for (delay_seconds, cue) in sea_music { Speaker.play(cue, delay_seconds) }
+  }
+
   @controls = Controls()
   if @run is some(run) and run.has_ended() { end_run() } else { @stage = :landing }
 }

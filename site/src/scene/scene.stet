@@ -3,36 +3,43 @@ import ../rules/trip { Trip }
 import ./bow { Bow, Stroke }
 import ./camera { Camera, ease, horizon, in_meters }
 import ./rings { Rings }
+import ./sea { Sea }
 import ./shore { Shore }
 import ./water { Currents, Hazards, Reeds, Ripples }
 
-pub view Scene(trip: Trip, camera: Camera, stroke: Stroke?, is_night: Bool) {
+pub view Scene(trip: Trip, camera: Camera, stroke: Stroke?, is_night: Bool, is_at_sea: Bool) {
   <div class="scene" class.jolted={trip.canoe.is_dazed()}>
     <svg
       viewBox="0 0 1600 1000"
       preserveAspectRatio="xMidYMax slice"
       role="img"
-      aria-label="The bow of a canoe, in fog"
+      aria-label="The bow of a canoe, {if is_at_sea { "on the open sea" } else { "in fog" }}"
     >
-      <Air/>
-      <Ripples camera={camera}/>
-      <rect width="1600" height="1000" fill="url(#veil)"/>
-      <circle
-        cx="1090"
-        cy="330"
-        r="420"
-        fill="url(#sun)"
-        opacity={1.0 - 0.7 * ease(camera.along / 14.0)}
-      />
-      <Shore camera={camera} river_length={in_meters(trip.river.length)}/>
-      <Rings trip={trip}/>
-      <Currents camera={camera} currents={trip.river.currents}/>
-      <Reeds camera={camera}/>
-      <Hazards camera={camera} trip={trip}/>
+      if is_at_sea { <Sea/> } else { <FoggyRiver trip={trip} camera={camera}/> }
       <Bow camera={camera} pots={trip.pots()} stroke={stroke} has_lantern={is_night}/>
     </svg>
-    for _ in 0..4 { <div class="wisp"></div> }
+    if not is_at_sea {
+      for _ in 0..4 { <div class="wisp"></div> }
+    }
   </div>
+}
+
+view FoggyRiver(trip: Trip, camera: Camera) {
+  <Air/>
+  <Ripples camera={camera}/>
+  <rect width="1600" height="1000" fill="url(#veil)"/>
+  <circle
+    cx="1090"
+    cy="330"
+    r="420"
+    fill="url(#sun)"
+    opacity={1.0 - 0.7 * ease(camera.along / 14.0)}
+  />
+  <Shore camera={camera} river_length={in_meters(trip.river.length)}/>
+  <Rings trip={trip}/>
+  <Currents camera={camera} currents={trip.river.currents}/>
+  <Reeds camera={camera}/>
+  <Hazards camera={camera} trip={trip}/>
 }
 
 view Air() {

@@ -35,7 +35,7 @@ view Village(camera: Camera, from: F64, clarity: F64) {
   </g>
 }
 
-view Palm(height: F64, lean: F64) {
+pub view Palm(height: F64, lean: F64) {
   <path d="M-116 0Q-110 {-0.6 * height} {lean - 107.0} {-height}h14Q-88 {-0.6 * height} -84 0z"/>
   for angle in frond_angles {
     <path

@@ -9,11 +9,11 @@ import ./landing { MapAndGossip }
 
 // A run that ended by turning back or reloading has no trip to map.
 pub view Ending(run: Run, trip: Trip) {
-  <div class="ending">
+  <div class="ending" class.at-sea={run.has_reached_sea()}>
     <header>
       <p class="kicker">"The Flood · number {run.flood}"</p>
       <h1 tabindex="-1" autofocus>
-        if run.has_reached_sea() { "The sea!" } else { "The river has had all the honey." }
+        if run.has_reached_sea() { "The sea!" } else { "Out of honey" }
       </h1>
       <p class="summary">
         if run.has_reached_sea() {
@@ -56,6 +56,7 @@ view Reaches(run: Run) {
       table={@table}
       label="The reaches you landed"
       empty="You landed no reach."
+      class="landings"
       cards={false}
     >
       view cell(row, field) {

@@ -3,19 +3,25 @@ import ../helpers {
   SilentSpeaker, bump_once, first_jetty, flood_card, jetty_of, open_flood, open_kept_run,
   paddle_reach,
 }
+import ../sound/cues { sea_music }
 import ../sound/speaker { Speaker }
 
 with test_tabs, Speaker = SilentSpeaker {}
+
+fn times_sea_was_heard() -> Int {
+  Speaker.play.calls.count(call => call.args.cue == sea_music[0].1)
+}
 
 test "with no pots left, the run ends at that reach's landing" {
   set_time_limit(240s)
   tab = open_kept_run([3, 1], 1)
   paddle_reach(tab, 3, bumps: 2)
   expect tab.texts(css("h1, .summary"))
-    == ["The river has had all the honey.", "Your run is over, with 2 reaches to its name."]
+    == ["Out of honey", "Your run is over, with 2 reaches to its name."]
   expect tab.texts(css(".reaches tbody tr, .total"))
     == ["1 3 2:00", "2 1 2:00", "3 0 1:36", "Total time 5:36"]
   expect tab.count(css(".map .mishap")) == 2 and tab.count(css(".story")) == 1
+  expect tab.count(css(".sea")) == 0 and times_sea_was_heard() == 0
   expect tab.texts(css(".choices button")) == ["All legs", "The same flood again", "A new flood"]
   tab.click("The same flood again")
   expect jetty_of(tab) == first_jetty and tab.address() == "/?flood=7"
@@ -47,6 +53,11 @@ test "five reaches in order, with a pot to spare, reach the sea" {
     == ["The sea!", "You brought 1 pot of honey through the flood."]
   expect tab.texts(css(".reaches tbody tr, .total"))
     == ["1 4 1:03", "2 3 1:15", "3 3 1:33", "4 2 1:34", "5 1 1:54", "Total time 7:19"]
+  expect tab.name_of(css(".scene > svg")) == "The bow of a canoe, on the open sea"
+  expect tab.count(css(".sea")) == 1 and tab.count(css(".wisp")) == 0
+  expect tab.count(css(".scene .pot")) == 1 and times_sea_was_heard() == 1
+  tab.resize(360, 700)
+  expect not tab.overflows_horizontally(css("html"))
   expect tab.is_visible("The map of reach 5") and tab.count(css(".map .mishap")) == 1
   tab.click("All legs")
   expect flood_card(tab) == ["Best: the sea, with 1 pot in 7:19", "Start a new flood"]

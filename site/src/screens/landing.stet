@@ -45,7 +45,9 @@ pub view ReachLanding(run: Run, trip: Trip) {
     }
   >
     <button class="ghost" on.click={voyage.leave()}>"All legs"</button>
-    <button class="primary" on.click={voyage.open_flood(run.flood)}>"On to reach {run.reach()}"</button>
+    <button class="primary" on.click={voyage.open_flood(run.flood)}>
+      "On to reach {run.reach()}"
+    </button>
   </Account>
 }
 

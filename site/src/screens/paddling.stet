@@ -112,7 +112,9 @@ view Paused() {
   <dialog.Dialog aria-label="Paused" on.close={voyage.resume()} on.keydown={keys.press(event)}>
     <h2>"The river waits"</h2>
     <p>"Tap left or right for one stroke. Hold up to hurry, or down to wait."</p>
-    if voyage.run?.pots == 0 { <p>"You have no pots left, so turning back ends the run."</p> }
+    if voyage.run?.pots == 0 {
+      <p>"You have no pots left, so turning back ends the run."</p>
+    }
     <footer class="choices">
       <button on.click={voyage.start_over()}>"Back to the jetty"</button>
       <button class="primary" autofocus on.click={voyage.resume()}>"Paddle on"</button>

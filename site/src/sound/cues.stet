@@ -23,6 +23,18 @@ pub data Cue {
 // It's the same for every message and from any distance, so it tells only that you've been seen.
 pub const lookout_call = Cue { sound: :bell, loudness: 0.25 }
 
+// At the sea, the landing's tune goes on as a round, over surf and gulls. Each cue has its delay in
+// seconds.
+pub const sea_music: List<(F64, Cue)> = [
+  (0.0, Cue { sound: :breaker, loudness: 0.35, pan: -0.5, remoteness: 0.4, tuning: 0.4 }),
+  (1.04, Cue { sound: :welcome, loudness: 0.3, pan: -0.4, remoteness: 0.2, tuning: 0.75 }),
+  (2.08, Cue { sound: :welcome, loudness: 0.3, pan: 0.4, remoteness: 0.2 }),
+  (2.08, Cue { sound: :welcome, loudness: 0.3, remoteness: 0.2, tuning: 0.5 }),
+  (3.0, Cue { sound: :breaker, loudness: 0.3, pan: 0.5, remoteness: 0.4, tuning: 0.35 }),
+  (4.2, Cue { sound: :bird, loudness: 0.06, pan: 0.6, remoteness: 0.3, tuning: 0.55 }),
+  (5.3, Cue { sound: :bird, loudness: 0.04, pan: -0.7, remoteness: 0.4, tuning: 0.6 }),
+]
+
 spec fn Cue.beat(self) -> Beat? {
   match @sound {
     :low_drum => :low
