@@ -52,6 +52,7 @@ pub type Trip {
   pub readonly mishaps: List<Mishap> = [],
   ticks_held_for_hippo: Int = 0,
 }
+  claim @ticks >= 0
   // The hazards are the river's own, without any hippo that has waded off.
   claim every hazard in @hazards { @river.hazards.has(hazard) }
   claim every hazard in @river.hazards { hazard.danger == :hippo or @hazards.has(hazard) }
