@@ -12,6 +12,7 @@ experimental, and this one has been tried only in Chromium.
     stet test           # some of the tests need Chromium
     stet test --scripts # also plays the built page, and listens to it
     stet prove
+    stet build slow/every_flood.stet && tmp/every_flood # paddles every flood, in a few minutes
 
 ## How to play
 
@@ -74,6 +75,18 @@ reaches, and `?flood=7` names it. Any other value opens the title screen.
   reset, or ends the run if no pot is left. After a landing you come back to the next jetty. Another
   flood replaces the kept run only when you push off.
 
+These were left open, and have been decided like this.
+
+- "Once a reach" outlasts turning back. If the crest has had its pot, it doesn't come again on that
+  reach, and the jetty says so. The map shows only the attempt that landed.
+- A reach's time is that attempt's, rounded up, so it's over the time allowed only if you were late.
+- Runs are ranked by the pots that they ended with, so those that fall short of the sea differ only
+  in reaches and time. A run that's replaced hasn't ended, and doesn't count.
+- If you lose your last pot and leave before the landing, that flood's link shows the run's end
+  once, with no map.
+- Tabs share the kept run. When one moves it on or replaces it, any other that's on that run goes
+  where a reload would take it.
+
 Two simulated paddlers measure a reach, and each takes a fixed time to react. The **careful** one
 drifts, unless the latest message says hurry or wait. She keeps to the lane that its advice leads to
 from where she was at its call, and returns there after a current. The **literal** one paces alike,
@@ -101,6 +114,9 @@ These are meant.
   For up to half a second after a pointer or Space is let go, the next click is taken to be that
   press's own, unless it comes from Enter.
 - **A reload loses the map.** Only the best scores, the river and an unfinished run are kept.
+- **A run is only as safe as the browser's storage.** If that refuses a save, the page goes on
+  counting, but a reload goes back to the last save. A browser that's killed can lose a minute of
+  saves.
 
 ## The rules it keeps
 
@@ -140,6 +156,15 @@ cues.stet and turns.stet in site/src/sound.
   other event of a trip is cued as a drum (cues.stet).
 - **A trip's beats take turns,** at least 0.2 seconds apart. A beat is held back only as long as
   that takes, and is left out only if it would be over a second late (turns.stet).
+- **Within a run, a lost pot never comes back.** No tick adds a pot, a run keeps each loss, and a
+  reach starts with just the run's pots (trip.stet, run.stet). No push-off or report from any tab
+  raises the kept run's pots, and one from a tab that's behind changes nothing (ledger.stet). That
+  the page reports each loss at once, and the browser saves it, is only tested.
+- **The crest comes just when the time is up and the canoe hasn't landed,** and takes one pot if
+  there is one. The time is three seconds for each ten meters, rounded up. The crest changes nothing
+  else, and doesn't come again on that reach (river.stet, trip.stet, run.stet).
+- **The best run is replaced just by an ended run that beats it,** on reaches, then pots, then time
+  (run.stet, ledger.stet). When a run has ended, and what it counts as, are only tested.
 
 The proofs take the river as it's given, and stop at a tick's events, their cues and their turns.
 These are only tested.
@@ -168,6 +193,14 @@ These are only tested.
   chosen row is in view, in a table of up to 145 messages.
 - That the legs are fair. On the rivers tried, a simulated paddler who heeds the drums within a
   second and a half breaks nothing, and one who ignores them breaks everything.
+- That the Flood is fair, and that stale news costs honey in it. A reach is a chain of passages with
+  one hazard each, and there are 1,348 of those. slow/every_flood.stet tries each at every reaction
+  up to 1.5 seconds, a tick apart, and checks that the careful paddler leaves it unharmed, in time,
+  and with nothing to carry over to the next. It also has both paddlers go down all 500,000 reaches,
+  reacting in one second. `stet test` tries each passage at three reactions, and floods 0 to 49 and
+  99999 in full.
+- That the flood's rocks are hidden until they're reached, that its links, jetties and endings show
+  what they should, and that several tabs agree. The crest's sound is measured, and not the sea's.
 - The canoe's movement, the animals (such as when a hippo leaves), the controls, the lessons and the
   saved scores.
 
@@ -177,9 +210,10 @@ it shows began at a village.
 
 ## The code
 
-In site/src, rules/ has the game, with no page in it. voyage.stet runs its clock. scene/ draws the
-view from the canoe, map/ draws the map, sound/ makes and plays the sounds, and screens/ has the
-rest. The scripts in test/ play the built page through test/studio.
+In site/src, rules/ has the game, with no page in it. There, flood.stet lays out a reach from the
+pieces in passage.stet, and paddlers.stet and trials.stet are only for the tests. voyage.stet runs
+its clock. scene/ draws the view from the canoe, map/ draws the map, sound/ makes and plays the
+sounds, and screens/ has the rest. The scripts in test/ play the built page through test/studio.
 
 It uses Stet's look, icons, dialog, shortcuts, data table and zoomable picture. It leaves out
 toasts, since they'd stack over the paddling buttons and only the latest notice matters, and
