@@ -94,6 +94,15 @@ test "a landing has the map and the gossip, and leads on to the next jetty, as a
   expect jetty_of(tab) == second_jetty(4) and tab.count(css(".rules")) == 0
 }
 
+test "a landing's greeting counts a pot that was lost before turning back" {
+  set_time_limit(240s)
+  pots = each(4, 3)
+  tab = open_kept_run([4], pots)
+  paddle_reach(tab, 2)
+  expect tab.texts(css("h1"))
+    == [if pots == 4 { "Not a drop spilled." } else { "The flood took its share." }]
+}
+
 // She waits for 118 seconds, so the crest finds her in midstream at 46.8 of the 390 meters.
 test "the map marks where the crest came" {
   set_time_limit(240s)

@@ -31,18 +31,13 @@ pub view Landing(leg: Leg, trip: Trip) {
 
 pub view ReachLanding(run: Run, trip: Trip) {
   landing = run.landings.last() else return
+  pots_before = run.landings.get(run.landings.size - 2)?.pots else pots_aboard
 
   <Account
     trip={trip}
     place={reach_title(run.landings.size)}
     seconds={landing.seconds}
-    heading={
-      if trip.pots() == trip.pots_at_jetty {
-        greeting(pots_aboard)
-      } else {
-        "The flood took its share."
-      }
-    }
+    heading={if landing.pots == pots_before { greeting(pots_aboard) } else { "The flood took its share." }}
   >
     <button class="ghost" on.click={voyage.leave()}>"All legs"</button>
     <button class="primary" on.click={voyage.open_flood(run.flood)}>
