@@ -37,7 +37,9 @@ pub view ReachLanding(run: Run, trip: Trip) {
     trip={trip}
     place={reach_title(run.landings.size)}
     seconds={landing.seconds}
-    heading={if landing.pots == pots_before { greeting(pots_aboard) } else { "The flood took its share." }}
+    heading={
+      if landing.pots == pots_before { greeting(pots_aboard) } else { "The flood took its share." }
+    }
   >
     <button class="ghost" on.click={voyage.leave()}>"All legs"</button>
     <button class="primary" on.click={voyage.open_flood(run.flood)}>
