@@ -67,6 +67,11 @@ reaches, and `?flood=7` names it. Any other value opens the title screen.
 - **The crest.** A reach allows three seconds for each ten meters, rounded up, and a pause stops the
   clock. If the time runs out before you land, the crest takes one pot, once a reach. It doesn't
   move the canoe or disturb a message, and the map marks where it came.
+- **Falling behind.** You're behind while the crest is still to come, and drifting the rest of the
+  way at 4 meters a second would take longer than the time left. A lookout who sees that drums
+  "hurry" by itself, but never twice running, and the drums then rest as they do after "clear". Once
+  you've caught up, or the crest has come, "clear" follows. At the landing, "hurry" is good or stale,
+  and never late. The first jetty mentions it, and only a flood's ear test has it.
 - **The end.** With no pots left you still paddle to the landing, and the run ends there. Landing
   reach 5 with a pot reaches the sea. The title screen shows your best ended run, by reaches landed
   with a pot, then by pots, and then by the time on those reaches.
@@ -86,6 +91,10 @@ These were left open, and have been decided like this.
   once, with no map.
 - Tabs share the kept run. When one moves it on or replaces it, any other that's on that run goes
   where a reload would take it.
+- A hazard in your path outranks the crest, since a lookout reports the most urgent hazard. So
+  "hurry" takes the place only of "clear", and is said again after a warning if you're still behind,
+  even after "crocodile, hurry".
+- A "clear" that arrives once you've fallen behind is stale, since she'd by then have said "hurry".
 
 Two simulated paddlers measure a reach, and each takes a fixed time to react. The **careful** one
 drifts, unless the latest message says hurry or wait. She keeps to the lane that its advice leads to
@@ -99,6 +108,8 @@ These must always hold.
 - On every reach of every flood, the careful paddler loses no pot, whether she reacts at once or
   takes up to 1.5 seconds.
 - Within a run, a lost pot never comes back.
+- A lookout says "hurry" by itself only if you were behind at her call.
+- A paddler who is never behind hears just what she would with no crest.
 
 ## Its limits
 
