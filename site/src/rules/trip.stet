@@ -83,6 +83,12 @@ pub fn Trip.seconds(self) -> Int { @ticks * tick_ms / 1000 }
 // This reaches 0 just as the crest comes.
 pub fn Trip.seconds_left(self) -> Int { max(0, @river.seconds_allowed() - @seconds()) }
 
+// Whether the crest would catch the canoe if it drifted the rest of the way.
+pub fn Trip.is_behind(self) -> Bool {
+  ticks_left = 1000 * @river.seconds_allowed() / tick_ms - @ticks
+  @crest == :coming and @river.length - @canoe.along > Pace.drift.speed * ticks_left
+}
+
 // Whether the hazard can be seen from the canoe, fog allowing.
 pub fn Trip.shows(self, hazard: Hazard) -> Bool {
   not @river.has_sunken_rocks or hazard.danger is not :rock(_) or hazard.along <= @canoe.along

@@ -134,6 +134,28 @@ test "the crest takes nothing from an empty canoe, and a leg has none" {
   expect crests(paddle_for(edit on_leg, 700, :wait)) == [] and on_leg.has_landed()
 }
 
+// The canoe is at the jetty of a river of 100 meters, which allows 30 seconds.
+fn is_behind_with(ms_left: Int, has_crest: Bool) -> Bool {
+  trip = Trip(River { length: 100 * meter, sight: 0 }, has_crest: has_crest)
+  Trip { ..trip, ticks: (30_000 - ms_left) / tick_ms }.is_behind()
+}
+
+test is_behind_with {
+  30_000, true  => false
+  25_000, true  => false
+  24_980, true  => true
+  20, true      => true
+  24_980, false => false
+}
+
+test "a millimeter is enough to be behind, and nobody is once the crest has come" {
+  var trip = Trip(River { length: 99_921, sight: 0 }, has_crest: true)
+  expect not Trip { ..trip, ticks: 250 }.is_behind() and Trip { ..trip, ticks: 251 }.is_behind()
+  _ = paddle_for(edit trip, 29, :wait)
+  expect trip.is_behind()
+  expect paddle_for(edit trip, 1, :wait) == [:crest(true)] and not trip.is_behind()
+}
+
 test "the night's river 5 has 29 messages and 29 calls, and they arrive when they did with none" {
   var trip = Trip(River(:night, 5))
   events = paddle_for(edit trip, 200, :drift)
