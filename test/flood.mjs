@@ -11,7 +11,7 @@ test("waiting all the way down the longest reach meets one crest, and ends the r
     atTheCrest: ["Time's up. The crest sweeps a pot away."],
     heading: ["Out of honey"],
     crests: 1,
-    messages: 78,
+    messages: 80,
     saved: { best: { reaches: 4, pots: 0, seconds: 480 } },
     alerts: [],
   });

@@ -39,7 +39,7 @@ pub fn beats_until_next(played: [Beat]) -> Int {
   if encode(decode(played)).size == played.size { 2 } else { 1 }
 }
 
-// If the drums are free, the lookout for this water starts a message. She doesn't repeat "clear".
+// If the drums are free, the lookout for this water starts a message. She repeats only a warning.
 pub fn Gossip.spot(edit self, river: River, now: Sighting, tick: Int) {
   claim @played() == old @played()
   claim if old @in_the_air is none and @in_the_air is some(message) {
@@ -50,14 +50,17 @@ pub fn Gossip.spot(edit self, river: River, now: Sighting, tick: Int) {
   }
 
   if @in_the_air is not none or tick < @quiet_until_tick { return }
-  if now.most_urgent() is none and @was_last_clear() { return }
+  if now.most_urgent() is none and @was_last_said(now) { return }
   if now.position.along > river.length - hailing_distance { return }
   lookout = river.lookout_for(now.position.along) else return
   @in_the_air = Message(now, tick, lookout)
 }
 
-fn Gossip.was_last_clear(self) -> Bool {
-  @delivered.last() is some(last) and last.message.seen.most_urgent() is none
+// Whether the last message was the "clear" or the "hurry" that's wanted now, in open water.
+fn Gossip.was_last_said(self, now: Sighting) -> Bool {
+  @delivered.last() is some(last)
+    and last.message.seen.most_urgent() is none
+    and last.message.seen.is_behind == now.is_behind
 }
 
 // Plays a beat of the message that's in the air, if one is due.

@@ -2,8 +2,9 @@
 import ./hazards { Danger, Hazard, Lane, Position, lanes }
 import ./phrases { Phrase }
 
-// All that a lookout knows: where the canoe was, and the hazards within her sight ahead of it.
-pub data Sighting { position: Position, hazards: List<Hazard> }
+// All that a lookout knows: where the canoe was, the hazards within her sight ahead of it, and
+// whether it was too far behind to drift in before the crest.
+pub data Sighting { position: Position, hazards: List<Hazard>, is_behind: Bool = false }
 
 pub fn look(position: Position, hazards: [Hazard], sight: Int) -> Sighting {
   claim result.position == position
@@ -81,10 +82,10 @@ spec fn lane_after(lane: Lane, advice: [Phrase]) -> Int {
   lane + advice.count(phrase => phrase == :right) - advice.count(phrase => phrase == :left)
 }
 
-// She names the most urgent hazard, and then says what to do about it.
+// She names the most urgent hazard, and then says what to do about it. The crest comes second.
 pub fn Sighting.report(self) -> List<Phrase> {
   claim match @most_urgent()?.danger {
-    none => result == [:clear]
+    none => result == [if @is_behind { Phrase.hurry } else { :clear }]
     some(:rock(_)) => result.first() == :rock
     some(:crocodile) => result == [:crocodile, :hurry]
     some(:hippo) => result == [:hippo, :wait]
@@ -114,7 +115,7 @@ pub fn Sighting.report(self) -> List<Phrase> {
     every lane: Lane { not is_open(lane, @hazards) }
   }
 
-  hazard = @most_urgent() else return [:clear]
+  hazard = @most_urgent() else return [if @is_behind { :hurry } else { :clear }]
   match hazard.danger {
     :rock(_) => [Phrase.rock] + strokes(@position.lane, @way_through() else @position.lane)
     :crocodile => [:crocodile, :hurry]

@@ -36,3 +36,16 @@ test "she counts the strokes to the nearest open lane" {
 test "with no way through, she warns without advising" {
   expect report_from(2, lanes.map(lane => rock(120, lane))) == [:rock]
 }
+
+fn report_when_behind(dangers: [Danger]) -> List<Phrase> {
+  hazards = dangers.map(danger => Hazard { along: 150, danger })
+  Sighting { position: Position { along: 100, lane: 2 }, hazards, is_behind: true }.report()
+}
+
+test report_when_behind {
+  []           => [:hurry]
+  [:rock(1)]   => [:hurry]
+  [:rock(2)]   => [:rock, :left]
+  [:crocodile] => [:crocodile, :hurry]
+  [:hippo]     => [:hippo, :wait]
+}

@@ -115,7 +115,7 @@ pub fn Trip.sighting(self) -> Sighting {
       == (@hazards.has(hazard) and 0 < hazard.along - @canoe.along <= @river.sight)
   }
 
-  look(@canoe.position(), @hazards, @river.sight)
+  Sighting { ..look(@canoe.position(), @hazards, @river.sight), is_behind: @is_behind() }
 }
 
 // Whether the drum has a neighbor upstream that's nearer to the canoe.

@@ -121,10 +121,17 @@ test "landing at exactly 2:13 costs nothing, and a tick later costs a pot" {
 
 test "the crest doesn't move the canoe or disturb a message" {
   var with_crest = Trip(river_of(7, 1), has_crest: true), without = Trip(river_of(7, 1))
-  events = paddle_for(edit with_crest, 200, :wait)
+  while with_crest.ticks < 117 * 50 - 1 { _ = with_crest.tick(:wait) }
+  expect with_crest.gossip.in_the_air is not none
+
+  // Until now the crest has shown in the drums' "hurry", so this one is spared it at the last tick.
+  var spared = Trip { ..with_crest, crest: :absent }
+  events = paddle_for(edit with_crest, 83, :wait)
   expect crests(events) == [:crest(true)]
-  expect events.filter(event => event is not :crest(_)) == paddle_for(edit without, 200, :wait)
-  expect with_crest.canoe == without.canoe and with_crest.gossip == without.gossip
+  expect events.filter(event => event is not :crest(_)) == paddle_for(edit spared, 83, :wait)
+  expect with_crest.gossip == spared.gossip
+  while without.ticks < with_crest.ticks { _ = without.tick(:wait) }
+  expect with_crest.canoe == without.canoe and with_crest.route == without.route
 }
 
 test "the crest takes nothing from an empty canoe, and a leg has none" {

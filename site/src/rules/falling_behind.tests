@@ -1,0 +1,99 @@
+// These paddle slowly enough for the drums to say "hurry".
+import ./canoe { Pace, tick_ms }
+import ./flood { river_of }
+import ./message { Verdict }
+import ./phrases { Beat, Phrase }
+import ./river { River }
+import ./run { Run }
+import ./trip { Event, Trip }
+
+fn hold(edit trip: Trip, pace: Pace, until_ms: Int) -> List<Event> {
+  var events = List<Event>()
+  while trip.ticks * tick_ms < until_ms { events.append(trip.tick(pace)) }
+  events
+}
+
+// The time of each message's call, in milliseconds, and its words.
+fn heard(trip: Trip) -> List<(Int, List<Phrase>)> {
+  trip.gossip.delivered.map(news => (news.message.seen_at_tick * tick_ms, news.message.words()))
+}
+
+fn verdicts(trip: Trip) -> List<Verdict> {
+  trip.gossip.delivered.map(news => trip.verdict_on(news))
+}
+
+// On flood 7's first reach, the left bank is clear of the first reef.
+fn by_left_bank() -> Trip {
+  var trip = Run(7).trip()
+  _ = hold(edit trip, :wait, 2000)
+  for _ in 0..2 { _ = trip.stroke(:left) }
+  trip
+}
+
+test "a canoe that falls behind is told to hurry once, with one call, from drum to drum" {
+  var trip = Run(7).trip()
+  _ = hold(edit trip, :wait, 21_000)
+  events = hold(edit trip, :wait, 60_000)
+  expect heard(trip) == [(400, [:clear]), (21_680, [:hurry])] and trip.gossip.in_the_air is none
+  news = trip.gossip.delivered[1]
+  expect news.message.seen.position.along == 8660 and news.heard_at_tick * tick_ms == 23_280
+
+  beats =
+    events.filter_map(event => if event is :drumbeat(it, _) { (it.drum, it.beat) } else { none })
+  expect beats[..4] == [(1, Beat.low), (1, :high), (1, :high), (1, :high)]
+  expect beats[4..] == [(0, Beat.low), (0, :high), (0, :high), (0, :high)]
+  expect events[0] is :drumbeat(_, true) and events.count(event => event is :drumbeat(_, true)) == 1
+}
+
+test "clear follows once she has caught up, and hurry once she's behind again" {
+  var trip = by_left_bank()
+  _ = hold(edit trip, :wait, 24_000)
+  _ = hold(edit trip, :hurry, 32_000)
+  _ = hold(edit trip, :wait, 60_000)
+  expect heard(trip)
+    == [(400, [:clear]), (21_680, [:hurry]), (28_840, [:clear]), (35_220, [:hurry])]
+  expect verdicts(trip) == List.filled(4, Verdict.good)
+}
+
+test "clear comes with the crest, and nobody says hurry on another attempt at that reach" {
+  var trip = by_left_bank()
+  _ = hold(edit trip, :wait, 140_000)
+  expect heard(trip) == [(400, [:clear]), (21_680, [:hurry]), (117_000, [:clear])]
+  expect trip.pots() == 4
+
+  var again = Run(7).after(trip).trip()
+  _ = hold(edit again, :wait, 60_000)
+  expect heard(again) == [(400, [:clear])]
+}
+
+test "a hurry that arrives after she has caught up is stale, and the drums rest as after clear" {
+  var trip = Run(7).trip()
+  _ = hold(edit trip, :wait, 21_400)
+  _ = hold(edit trip, :hurry, 26_000)
+  expect heard(trip).map(it => it.1) == [[:clear], [:hurry], [:clear]]
+  expect verdicts(trip) == [:good, :stale, :good]
+  expect heard(trip)[2].0 == trip.gossip.delivered[1].heard_at_tick * tick_ms + 400
+}
+
+test "a clear that arrives after she has fallen behind again is stale" {
+  var trip = Run(7).trip()
+  _ = hold(edit trip, :wait, 21_680)
+  _ = hold(edit trip, :hurry, 23_100)
+  _ = hold(edit trip, :wait, 40_000)
+  expect heard(trip).map(it => it.1) == [[:clear], [:hurry], [:clear], [:hurry]]
+  expect verdicts(trip) == [:good, :stale, :stale, :good]
+}
+
+test "a rock in her path outranks the crest, and hurry is said again once she has steered clear" {
+  var trip = Run(7).trip()
+  _ = hold(edit trip, :wait, 100_000)
+  for _ in 0..2 { _ = trip.stroke(:left) }
+  _ = hold(edit trip, :wait, 116_000)
+  expect heard(trip).map(it => it.1[0]) == [:clear, :hurry, :rock, :rock, :hurry]
+}
+
+test "on a leg, nobody is ever behind" {
+  var trip = Trip(River(:dawn, 0))
+  _ = hold(edit trip, :wait, 30_000)
+  expect heard(trip) == [(400, [:clear])]
+}
