@@ -1,8 +1,8 @@
 // These play the Flood on the page.
 import test_tabs { becomes_true, css, open_tab, wait }
 import ./helpers {
-  SilentSpeaker, afloat, meters_left, bump_once, first_jetty, flood_card, jetty_of, open_flood,
-  open_kept_run, paddle_reach, second_jetty,
+  SilentSpeaker, afloat, meters_left, bump_once, drumming_heard, first_jetty, flood_card, jetty_of,
+  open_flood, open_kept_run, paddle_reach, second_jetty,
 }
 import ./map/chart { midstream }
 import ./sound/speaker { Speaker }
@@ -114,6 +114,33 @@ test "the map marks where the crest came" {
   while tab.count(css(".map")) == 0 { wait(10s) }
   expect tab.attribute(css(".map .crest"), "transform")
     == "translate(177.2 {midstream(177.2).to_fixed(1)})"
+}
+
+test "hurry is drummed, captioned and mapped, and its story tells of the crest" {
+  set_time_limit(240s)
+  tab = open_flood(7)
+  tab.click("Captions")
+  tab.click("Push off")
+  tab.key_down("down")
+  wait(2s)
+  for _ in 0..2 { tab.press("left") }
+  wait(22s)
+  expect drumming_heard() == "LHL" + "LHL" + "LHHH" + "LHHH"
+  expect Speaker.play.calls.count(call => call.args.cue.has_call) == 2
+  expect tab.texts(css(".words b")) == ["hurry"]
+  tab.key_down("up")
+  wait(8s)
+  tab.key_up("up")
+  wait(28s)
+  tab.key_down("up")
+  while tab.count(css(".map")) == 0 { wait(10s) }
+
+  expect tab.texts(css(".message .said"))[..4] == ["clear", "hurry", "clear", "hurry"]
+  expect tab.texts(css(".verdict"))[..4] == List.filled(4, "good")
+  tab.click("Message 2: hurry")
+  expect tab.texts(css(".story p")) == [
+    "The lookout at Kiro saw you by the left bank, with the crest gaining on you. Her news took 2 drums and 1.6 seconds to reach you. It still held when you heard it.",
+  ]
 }
 
 test "a lost pot stays lost when the browser won't save" {

@@ -38,7 +38,11 @@ table name_of(danger: Danger) -> Str {
 
 fn describe(sighting: Sighting) -> Text {
   place = whereabouts(sighting.position.lane)
-  hazard = sighting.most_urgent() else return "{place}, with nothing in your way"
+  hazard = sighting.most_urgent() else {
+    if sighting.is_behind { return "{place}, with the crest gaining on you" }
+    return "{place}, with nothing in your way"
+  }
+
   meters = (hazard.along - sighting.position.along).ceil_div(meter)
   "{place}, with {name_of(hazard.danger)} {meters} m ahead"
 }
