@@ -13,7 +13,8 @@ test "a link opens the first jetty, which teaches all eight phrases and the rule
   tab = open_flood(7)
   expect jetty_of(tab) == first_jetty and tab.texts(css(".kicker")) == ["The Flood · number 7"]
   expect tab.count(css(".phrase")) == 8 and tab.count(css(".rules li")) == 4
-  expect tab.count(css(".answers button")) == 7 and tab.is_visible("Hear the lookout's call")
+  expect tab.count(css(".answers button")) == 8 and tab.is_visible("Hear the lookout's call")
+  expect tab.texts(css(".rules li"))[3].contains("The drums say “hurry” when drifting won't")
   tab.click("Push off")
   expect tab.count(css(".reminder li")) == 8
   expect tab.texts(css(".progress h1, .progress p"))

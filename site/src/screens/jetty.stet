@@ -49,7 +49,7 @@ pub view ReachJetty(run: Run, trip: Trip) {
       }
     </header>
     if run.reach() == 1 { <FloodRules/> }
-    <Lesson phrases={Phrase.all} new={[]}/>
+    <Lesson phrases={Phrase.all} new={[]} is_flood={true}/>
   </article>
 }
 
@@ -69,12 +69,12 @@ view FloodRules() {
     </li>
     <li>
       <b>"The crest is behind you."</b>
-      " If the time runs out before you land, it takes one pot, once a reach. A pause stops the clock."
+      " If the time runs out before you land, it takes one pot, once a reach. The drums say “hurry” when drifting won't get you there in time. A pause stops the clock."
     </li>
   </ul>
 }
 
-view Lesson(phrases: List<Phrase>, new: List<Phrase>) {
+view Lesson(phrases: List<Phrase>, new: List<Phrase>, is_flood: Bool = false) {
   <section>
     <h2>"Press a phrase to hear it"</h2>
     <div class="phrases">
@@ -89,7 +89,7 @@ view Lesson(phrases: List<Phrase>, new: List<Phrase>) {
       </span>
     </p>
   </section>
-  <Practice phrases={phrases}/>
+  <Practice phrases={phrases} is_flood={is_flood}/>
   <footer>
     <p class="keys">
       <span>"Tap " <KeyCaps keys="left"/> <KeyCaps keys="right"/> " for one stroke."</span>

@@ -15,10 +15,17 @@ const quiz_messages: List<List<Phrase>> = [
   [:hippo, :wait],
 ]
 
-pub view Practice(phrases: List<Phrase>) {
+// A leg can teach "hurry", but only in a flood is it a message by itself.
+pub view Practice(phrases: List<Phrase>, is_flood: Bool) {
+  live messages = if is_flood {
+    quiz_messages + [[Phrase.hurry]]
+  } else {
+    quiz_messages.filter(words => words.all(word => phrases.has(word)))
+  }
+
   <div class="practice">
     <Drums/>
-    <Quiz messages={quiz_messages.filter(words => words.all(word => phrases.has(word)))}/>
+    <Quiz messages={@messages}/>
   </div>
 }
 

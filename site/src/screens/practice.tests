@@ -1,5 +1,5 @@
 import test_tabs { css, open_tab, wait }
-import ../helpers { SilentSpeaker, drumming_heard, in_letters }
+import ../helpers { SilentSpeaker, drumming_heard, in_letters, open_kept_run }
 import ../sound/speaker { Speaker }
 
 with test_tabs, Speaker = SilentSpeaker {}
@@ -75,4 +75,25 @@ test "a question's caption has the beats that were drummed" {
     expect in_letters(tab.name_of(css(".quiz .beats"))) == drumming_heard()[before..]
     tab.click(css(".answers button", text: "clear"))
   }
+}
+
+test "a leg's ear test doesn't have hurry by itself" {
+  (leg, count) = each(("dawn", 5), ("noon", 6), ("dusk", 7), ("night", 7))
+  answers = open_tab("/?leg={leg}&river=0").texts(css(".answers button"))
+  expect answers.size == count and not answers.has("hurry")
+}
+
+test "a flood's ear test does, at a later jetty too" {
+  tab = open_kept_run([5], 5)
+  expect tab.count(css(".answers button")) == 8
+  loop {
+    before = drumming_heard().size
+    tab.click("Drum me a message")
+    wait(3s)
+    tab.click(css(".answers button", text: "hurry"))
+    if drumming_heard()[before..] == "LHHH" { break }
+    expect tab.texts(css(".quiz p"))[0].starts_with("No, that was")
+  }
+
+  expect tab.texts(css(".quiz p")) == ["Yes. That's 1 in a row."]
 }
