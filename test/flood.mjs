@@ -1,5 +1,6 @@
 #!/usr/bin/env node
-// Paddles the longest reach that there can be, flood 67's fifth, as slowly as it can be paddled.
+// Paddles the longest reach that there can be, flood 67's fifth, as slowly as it can be paddled,
+// and looks at the end of a run.
 import assert from "node:assert/strict";
 import { test } from "node:test";
 import { play } from "./studio/studio.mjs";
@@ -38,5 +39,22 @@ async function creepToTheEnd(player) {
     messages: player.texts(".message").length,
     saved: JSON.parse(localStorage.getItem("flood")),
     alerts: player.texts("[role=alert]").filter(Boolean),
+  };
+}
+
+test("the line under Out of honey is ink on paper, which no palm shows through", async () => {
+  const [colors] = await play(readTheEnding, [{}], { river: "flood=7", isStyled: true });
+  assert.deepEqual(colors, { ink: "rgb(44, 33, 25)", paper: "rgb(250, 243, 227)" });
+});
+
+async function readTheEnding(player) {
+  const kept = { flood: 7, pots: 0, landings: [], has_met_crest: false };
+  localStorage.setItem("flood", JSON.stringify({ kept }));
+  await player.find("A new flood");
+  await player.settle();
+  const line = document.querySelector(".summary");
+  return {
+    ink: getComputedStyle(line).color,
+    paper: getComputedStyle(line.parentElement).backgroundColor,
   };
 }

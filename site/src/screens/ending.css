@@ -4,6 +4,17 @@ h1 { margin: 0; outline: none; font-size: clamp(1.8rem, 4vw, 3rem); line-height:
 .summary { font: italic 1.25rem / 1.4 var(--font-heading); text-wrap: balance; }
 .choices { display: flex; flex-wrap: wrap; justify-content: center; gap: .5rem; }
 
+/* Short of the sea, a palm can stand anywhere behind the words, so they're set on paper. */
+.ending:not(.at-sea) header {
+  width: calc(100% - 1rem);
+  max-width: 34rem;
+  margin: .5rem auto 0;
+  padding: 1rem .5rem;
+  border-radius: 14px;
+  background: var(--paper);
+  color: var(--ink);
+}
+
 /* The sea has the window to itself, apart from the top of the sheet. */
 .at-sea header { min-height: 88dvh; }
 .at-sea h1 { font-size: clamp(2.6rem, 11vmin, 6rem); }
