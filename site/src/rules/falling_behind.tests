@@ -1,9 +1,11 @@
 // These paddle slowly enough for the drums to say "hurry".
+import random
 import ./canoe { Pace, tick_ms }
 import ./flood { river_of }
 import ./message { Verdict }
+import ./paddlers { paddle_carefully }
 import ./phrases { Beat, Phrase }
-import ./river { River }
+import ./river { River, Side }
 import ./run { Run }
 import ./trip { Event, Trip }
 
@@ -96,4 +98,76 @@ test "on a leg, nobody is ever behind" {
   var trip = Trip(River(:dawn, 0))
   _ = hold(edit trip, :wait, 30_000)
   expect heard(trip) == [(400, [:clear])]
+}
+
+fn fingerprint(numbers: [Int]) -> Int {
+  var digest = 0
+  for number in numbers { digest = (digest * 31 + number) % 1_000_000_007 }
+  digest
+}
+
+// The fingerprints were taken before the drums knew about the crest.
+test "on floods 0 to 49, the careful paddler hears no hurry, and all is as it was without it" {
+  set_time_limit(120s)
+  (reaction_ticks, gossip_before) = each((0, 476_750_738), (75, 270_997_664))
+  var landings = List<Int>(), gossip = List<Int>()
+  for flood in 0..50 {
+    for reach in 1..=5 {
+      trip = paddle_carefully(Trip(river_of(flood, reach), has_crest: true), reaction_ticks)
+      landings.push(trip.ticks)
+      for news in trip.gossip.delivered {
+        expect news.message.words() != [:hurry]
+        gossip.extend([news.message.seen_at_tick, news.heard_at_tick])
+        gossip.append(news.message.words().map(word => Int(word)))
+      }
+    }
+  }
+
+  expect fingerprint(landings) == 683_946_076 and fingerprint(gossip) == gossip_before
+}
+
+// A plain account of being behind. At 4 meters a second, a millimeter takes a quarter of a
+// millisecond.
+fn is_plainly_behind(trip: Trip) -> Bool {
+  ms_left = 1000 * trip.river.seconds_allowed() - 20 * trip.ticks
+  ms_left > 0 and F64(trip.river.length - trip.canoe.along) / 4.0 > F64(ms_left)
+}
+
+test "however wildly it's paddled, hurry is for a canoe that's behind, and nothing changes till then" {
+  set_time_limit(120s)
+  var hurries = List<Verdict>(), never_behind = 0
+  for seed in 0..100 {
+    var rng = random.new(seed), pace = Pace.drift, has_been_behind = false
+    river = river_of(seed, seed % 5 + 1)
+    var trip = Trip(river, has_crest: true), crestless = Trip(river)
+    var wants_hurry_at_tick: List<Bool> = [false]
+    while not trip.has_landed() {
+      if rng.chance(0.01) {
+        side = Side.all[rng.below(2)]
+        expect trip.stroke(side) == crestless.stroke(side)
+      }
+
+      if rng.chance(0.005) { pace = Pace.all[rng.below(3)] }
+      (events, crestless_events) = (trip.tick(pace), crestless.tick(pace))
+      if is_plainly_behind(trip) { has_been_behind = true }
+      expect has_been_behind or events == crestless_events
+      wants_hurry_at_tick.push(
+        is_plainly_behind(trip) and crestless.sighting().report() == [:clear]
+      )
+    }
+
+    if not has_been_behind { never_behind += 1 }
+    expect trip.gossip.in_the_air is none
+    for n, news in trip.gossip.delivered {
+      is_hurry = news.message.words() == [:hurry]
+      expect is_hurry == wants_hurry_at_tick[news.message.seen_at_tick]
+      if not is_hurry { continue }
+      expect trip.gossip.delivered.get(n - 1)?.message.words() != [Phrase.hurry]
+      verdict = trip.verdict_on(news)
+      expect verdict == if wants_hurry_at_tick[news.heard_at_tick] { Verdict.good } else { :stale }
+      hurries.push(verdict)
+    }
+  }
+
+  expect never_behind > 10 and hurries.has(:good) and hurries.has(:stale)
 }

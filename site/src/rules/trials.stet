@@ -21,6 +21,7 @@ pub type Fault =
   | no_animal
   | too_little_time
   | careful_hit
+  | careful_hurried
   | no_two_strokes
   | too_easy
 
@@ -30,19 +31,21 @@ pub fn fault_of(flood: Flood, reach: Reach) -> Fault? {
   if Set.of(river.hazards.map(hazard => hazard.along)).size != 4 + reach { return :hazard_count }
   if river.hazards.all(hazard => hazard.danger is :rock(_)) { return :no_animal }
 
-  // This holds at any reaction, given that each passage is fair.
+  // Given that each passage is fair, this shows that at any reaction she's never behind. So she
+  // hears no "hurry" by itself, just as in the passages' trials, which have no crest.
   hippos = river.hazards.count(hazard => hazard.danger == :hippo)
   most_ticks = starting_delay_ticks + river.length / Pace.drift.speed + hippos * hippo_delay_ticks
   if most_ticks * tick_ms > 1000 * river.seconds_allowed() { return :too_little_time }
 
-  careful = paddle_carefully(Trip(river), 1000 / tick_ms)
+  careful = paddle_carefully(Trip(river, has_crest: true), 1000 / tick_ms)
   if careful.mishaps != [] or careful.ticks > most_ticks { return :careful_hit }
   heard = careful.gossip.delivered.map(news => news.message.words())
+  if heard.has([:hurry]) { return :careful_hurried }
   if not heard.has([:rock, :left, :left]) and not heard.has([:rock, :right, :right]) {
     return :no_two_strokes
   }
 
-  literal = paddle_literally(Trip(river), 1000 / tick_ms)
+  literal = paddle_literally(Trip(river, has_crest: true), 1000 / tick_ms)
   rocks_hit = literal.mishaps.count(mishap => mishap.hazard.danger is :rock(_))
   if rocks_hit < (if reach < 3 { 1 } else { 2 }) { :too_easy } else { none }
 }
@@ -53,8 +56,8 @@ pub fn all_passages() -> List<(Obstacle, Spacing)> {
     .flat_map(obstacle => spacings(obstacle.stretch).map(spacing => (obstacle, spacing)))
 }
 
-// Whether the careful paddler gets through a passage unharmed and in time, and leaves it as she
-// came in. A tick covers 80 mm, so `offset` moves the passage to each place between two ticks.
+// Whether the careful paddler gets through a passage unharmed and in time all the way, and leaves it
+// as she came in. A tick covers 80 mm, so `offset` moves the passage to each place between two ticks.
 pub fn is_fair(obstacle: Obstacle, spacing: Spacing, reaction_ticks: Int, offset: Int) -> Bool {
   var survey = Survey(List.filled(4, "Omu"))
   survey.add_passage(obstacle, spacing)
@@ -68,12 +71,19 @@ pub fn is_fair(obstacle: Obstacle, spacing: Spacing, reaction_ticks: Int, offset
 
   while trip.canoe.along < entry { paddler.tick(edit trip) }
   if not is_calm(trip, paddler, obstacle.from) { return false }
-  deadline = trip.ticks
-    + (exit - entry) / Pace.drift.speed
-    + (if obstacle.stretch == :hippo { hippo_delay_ticks } else { 0 })
-  while trip.canoe.along < exit and trip.ticks < deadline { paddler.tick(edit trip) }
+  delay_ticks = if obstacle.stretch == :hippo { hippo_delay_ticks } else { 0 }
+  deadline = trip.ticks + (exit - entry) / Pace.drift.speed + delay_ticks
+  most_lag = lag(trip) + delay_ticks * Pace.drift.speed
+  while trip.canoe.along < exit and trip.ticks < deadline {
+    paddler.tick(edit trip)
+    if lag(trip) > most_lag { return false }
+  }
+
   trip.canoe.along >= exit and trip.mishaps == [] and is_calm(trip, paddler, obstacle.way_through())
 }
+
+// How far the canoe trails one that has drifted all the way.
+fn lag(trip: Trip) -> Int { trip.ticks * Pace.drift.speed - trip.canoe.along }
 
 fn moved_down(take river: River, millimeters: Int) -> River {
   river.length += millimeters
