@@ -3,7 +3,7 @@ import ./canoe { tick_ms }
 import ./hazards { meter }
 import ./lookout { Sighting }
 import ./message { Delivery, Message }
-import ./phrases { Beat, decode, encode }
+import ./phrases { Beat, Phrase, decode, encode }
 import ./relay { Drumbeat }
 import ./river { River }
 
@@ -33,6 +33,11 @@ pub spec fn Gossip.played(self) -> [Drumbeat] {
 }
 
 pub spec fn Gossip.is_due(self, tick: Int) -> Bool { tick >= @quiet_until_tick }
+
+// Whether the last message was that phrase by itself.
+pub spec fn Gossip.has_just_said(self, phrase: Phrase) -> Bool {
+  @delivered.last() is some(news) and news.message.seen.report() == [phrase]
+}
 
 // How many beats' time follows these beats. A drummer rests for one at the end of each phrase.
 pub fn beats_until_next(played: [Beat]) -> Int {

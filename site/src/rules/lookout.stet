@@ -91,6 +91,11 @@ pub fn Sighting.report(self) -> List<Phrase> {
     some(:hippo) => result == [:hippo, :wait]
   }
 
+  // "Hurry" by itself is only for a canoe that's behind, and never sends it at a hazard in sight.
+  claim if result == [:hurry] {
+    @is_behind and every hazard in @hazards { not is_in_path(hazard, @position) }
+  }
+
   // From where she saw the canoe, her advice never leads onto the bank or to a rock in her sight.
   claim 0 <= lane_after(@position.lane, result) <= 4
   claim every hazard in @hazards {

@@ -60,6 +60,10 @@ pub fn Delivery.age_in_ticks(self) -> Int { @heard_at_tick - @message.seen_at_ti
 
 // A hazard that isn't among the `remaining` left before the canoe got there, so was never reached.
 pub fn Delivery.verdict(self, remaining: [Hazard]) -> Verdict {
+  claim if @message.relay.is_told() and @message.seen.report() == [:hurry] {
+    result == if @truth.report() == [:hurry] { Verdict.good } else { :stale }
+  }
+
   if @message.seen.most_urgent() is some(hazard)
       and remaining.has(hazard)
       and hazard.along <= @truth.position.along {

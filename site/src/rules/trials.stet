@@ -56,8 +56,9 @@ pub fn all_passages() -> List<(Obstacle, Spacing)> {
     .flat_map(obstacle => spacings(obstacle.stretch).map(spacing => (obstacle, spacing)))
 }
 
-// Whether the careful paddler gets through a passage unharmed and in time all the way, and leaves it
-// as she came in. A tick covers 80 mm, so `offset` moves the passage to each place between two ticks.
+// Whether the careful paddler gets through a passage unharmed and in time all the way, and leaves
+// it as she came in. A tick covers 80 mm, so `offset` moves the passage to each place between two
+// ticks.
 pub fn is_fair(obstacle: Obstacle, spacing: Spacing, reaction_ticks: Int, offset: Int) -> Bool {
   var survey = Survey(List.filled(4, "Omu"))
   survey.add_passage(obstacle, spacing)

@@ -85,6 +85,11 @@ pub fn Trip.seconds_left(self) -> Int { max(0, @river.seconds_allowed() - @secon
 
 // Whether the crest would catch the canoe if it drifted the rest of the way.
 pub fn Trip.is_behind(self) -> Bool {
+  // It drifts at 4 meters a second. Nothing is rounded, and equal isn't behind.
+  spec ms_left = 1000 * @river.seconds_allowed() - @ticks * tick_ms
+  claim result
+    == (@crest == :coming and 1000 * (@river.length - @canoe.along) > 4 * meter * ms_left)
+
   ticks_left = 1000 * @river.seconds_allowed() / tick_ms - @ticks
   @crest == :coming and @river.length - @canoe.along > Pace.drift.speed * ticks_left
 }
@@ -109,7 +114,7 @@ pub fn Trip.stroke(edit self, side: Side) -> Bool {
 
 // What a lookout would see if she looked now.
 pub fn Trip.sighting(self) -> Sighting {
-  claim result.position == @canoe.position()
+  claim result.position == @canoe.position() and result.is_behind == @is_behind()
   claim every hazard: Hazard {
     result.hazards.has(hazard)
       == (@hazards.has(hazard) and 0 < hazard.along - @canoe.along <= @river.sight)
@@ -170,6 +175,21 @@ pub fn Trip.tick(edit self, pace: Pace) -> List<Event> {
     } else {
       not may_speak or @sighting().most_urgent() is none
     }
+  }
+
+  // With no danger, she speaks just if "hurry" or "clear" wouldn't repeat the last message.
+  claim if not old @has_landed()
+      and old @gossip.in_the_air is none
+      and (old @gossip).is_due(@ticks)
+      and @can_be_reported()
+      and @sighting().most_urgent() is none {
+    (@gossip.in_the_air is none)
+      == (old @gossip).has_just_said(if @is_behind() { :hurry } else { :clear })
+  }
+
+  // Nobody is hurried for nothing.
+  claim if old @gossip.in_the_air is none and @gossip.in_the_air is some(message) {
+    message.seen.report() != [:hurry] or @is_behind()
   }
 
   // Until the landing, time passes, and each beat that falls due is played.
