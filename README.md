@@ -119,6 +119,8 @@ These are meant.
   far news be read at once, so that it wouldn't be stale.
 - **A lookout waits for the canoe to hold a line,** so that her advice counts from one lane. A
   paddler who never stops zigzagging can hit a reef with no warning.
+- **"Hurry" by itself isn't a promise of safe water.** It says only that no hazard was in your path
+  and in her sight, and a canoe that hurries has less time to heed the next warning.
 - **A message doesn't allow for the canoe's speed.** It's passed to the drum that's nearer at that
   moment, so it can end at one that's no longer the nearest.
 - **A screen reader which imitates a pointer's press gets only a brief hold** of Wait or Hurry.
@@ -141,8 +143,8 @@ cues.stet and turns.stet in site/src/sound.
   hazards within the river's sight ahead of it, and no hippo that has waded off. Her message keeps
   that sighting wherever the canoe goes next (canoe.stet, trip.stet).
 - **She reports the most urgent hazard for the position she saw.** That's the first one in the
-  canoe's path. A tie goes to a hippo, and then to a crocodile. She says "clear" only if there's
-  none (lookout.stet).
+  canoe's path. A tie goes to a hippo, and then to a crocodile. She says "clear", or "hurry" by
+  itself, only if there's none (lookout.stet).
 - **Her advice leads straight to the nearest lane with no rock in her sight,** counting from where
   she saw you. A tie goes to the left, and she leaves it out only if every lane has a rock
   (lookout.stet).
@@ -174,6 +176,12 @@ cues.stet and turns.stet in site/src/sound.
 - **The crest comes just when the time is up and the canoe hasn't landed,** and takes one pot if
   there is one. The time is three seconds for each ten meters, rounded up. The crest changes nothing
   else, and doesn't come again on that reach (river.stet, trip.stet, run.stet).
+- **A lookout says "hurry" by itself only if you were behind at her call,** by the exact distance
+  and time (trip.stet, lookout.stet). With no hazard in your path, she says it if you're behind and
+  "clear" if you aren't, as soon as she could start a warning, unless that was the last message
+  (trip.stet).
+- **"Hurry" by itself is never late.** It's good just if a lookout would still have said it when it
+  arrived, and is otherwise stale (message.stet, trip.stet).
 - **The best run is replaced just by an ended run that beats it,** on reaches, then pots, then time
   (run.stet, ledger.stet). When a run has ended, and what it counts as, are only tested.
 
@@ -181,7 +189,10 @@ The proofs take the river as it's given, and stop at a tick's events, their cues
 These are only tested.
 
 - That the rivers have their drums in order, a lookout for all their water, and a way through.
-- That the landing never cuts a message short, and that "clear" is said once.
+- That the landing never cuts a message short, and how long the drums rest after "hurry".
+- That a paddler who is never behind hears just what she would with no crest. Random paddlers are
+  compared tick by tick, and the careful one with what she heard on floods 0 to 49 before the drums
+  said "hurry" by itself.
 - That the page sends each cue to the speaker in time, and plays each beat at its turn. The rhythm
   is steady at 25 frames a second or more. Below that, or if the browser stalls, it's uneven, but
   no beat is lost or out of order. Beats are left out only while the browser has stopped the sound.
@@ -207,9 +218,10 @@ These are only tested.
 - That the Flood is fair, and that stale news costs honey in it. A reach is a chain of passages with
   one hazard each, and there are 1,348 of those. slow/every_flood.stet tries each at every reaction
   up to 1.5 seconds, a tick apart, and checks that the careful paddler leaves it unharmed, in time,
-  and with nothing to carry over to the next. It also has both paddlers go down all 500,000 reaches,
-  reacting in one second. `stet test` tries each passage at three reactions, and floods 0 to 49 and
-  99999 in full.
+  and with nothing to carry over to the next. At no point does she lag by more than the passage
+  allows, so she's never behind. It also has both paddlers go down all 500,000 reaches, reacting in
+  one second. `stet test` tries each passage at three reactions, and floods 0 to 49 and 99999 in
+  full.
 - That the flood's rocks are hidden until they're reached, that its links, jetties and endings show
   what they should, and that several tabs agree. The crest's sound is measured, and not the sea's.
 - The canoe's movement, the animals (such as when a hippo leaves), the controls, the lessons and the
