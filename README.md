@@ -70,8 +70,8 @@ reaches, and `?flood=7` names it. Any other value opens the title screen.
 - **Falling behind.** You're behind while the crest is still to come, and drifting the rest of the
   way at 4 meters a second would take longer than the time left. A lookout who sees that drums
   "hurry" by itself, but never twice running, and the drums then rest as they do after "clear". Once
-  you've caught up, or the crest has come, "clear" follows. At the landing, "hurry" is good or stale,
-  and never late. The first jetty mentions it, and only a flood's ear test has it.
+  you've caught up, or the crest has come, "clear" follows. At the landing, "hurry" is good or
+  stale, and never late. The first jetty mentions it, and only a flood's ear test has it.
 - **The end.** With no pots left you still paddle to the landing, and the run ends there. Landing
   reach 5 with a pot reaches the sea. The title screen shows your best ended run, by reaches landed
   with a pot, then by pots, and then by the time on those reaches.
