@@ -142,11 +142,11 @@ cues.stet and turns.stet in site/src/sound.
 - **A lookout sees the canoe where it is,** in the lane that it's nearest to. She sees just the
   hazards within the river's sight ahead of it, and no hippo that has waded off. Her message keeps
   that sighting wherever the canoe goes next (canoe.stet, trip.stet).
-- **She reports the most urgent hazard for the position she saw.** That's the first one in the
-  canoe's path. A tie goes to a hippo, and then to a crocodile. She says "clear", or "hurry" by
-  itself, only if there's none (lookout.stet).
+- **She reports the most urgent hazard for the position she saw.** That's the first one that she
+  sees in the canoe's path. A tie goes to a hippo, and then to a crocodile. She says "clear", or
+  "hurry" by itself, only if she sees none there (lookout.stet).
 - **Her advice leads straight to the nearest lane with no rock in her sight,** counting from where
-  she saw you. A tie goes to the left, and she leaves it out only if every lane has a rock
+  she saw you. A tie goes to the left. She says "rock" with no advice only if every lane has one
   (lookout.stet).
 - **A canoe with a hazard in its path and in sight is warned,** by the next lookout downstream, if
   there is one. She starts as soon as the drums are free and rested and the canoe is holding a line,
@@ -161,33 +161,38 @@ cues.stet and turns.stet in site/src/sound.
   reads as her report (trip.stet, gossip.stet, message.stet).
 - **A message is passed on only while that brings it nearer.** When a drummer finishes, it goes to
   the next drum upstream if that one is nearer the canoe, and is otherwise delivered (trip.stet).
-- **The pace is hurry or wait only while a control is held for it, or it's switched on.** The latest
-  wins. Starting a hold switches both off, and letting go ends just that hold and switches nothing
-  (controls.stet). That keys, pointers, clicks, pauses and landings are reported to it is only
-  tested.
+- **The pace is hurry or wait only while a control is held for it, or it's switched on.** Starting a
+  hold switches both off, and letting go ends just that hold and switches nothing. The latest
+  control should win, but that's proved only with each repeat of a held key counted as the latest.
+  So today a held key overrides a later hold of a button, which is a bug (controls.stet).
 - **A high beat is cued as the high drum, and a low one as the low,** tuned within 5% of true. No
   other event of a trip is cued as a drum (cues.stet).
 - **A trip's beats take turns,** at least 0.2 seconds apart. A beat is held back only as long as
   that takes, and is left out only if it would be over a second late (turns.stet).
 - **Within a run, a lost pot never comes back.** No tick adds a pot, a run keeps each loss, and a
-  reach starts with just the run's pots (trip.stet, run.stet). No push-off or report from any tab
-  raises the kept run's pots, and one from a tab that's behind changes nothing (ledger.stet). That
-  the page reports each loss at once, and the browser saves it, is only tested.
+  reach starts with just the run's pots (trip.stet, run.stet). No tab can add a pot to the kept run,
+  or put an older state of it over a newer one (ledger.stet). A reload can still undo a loss that
+  the browser didn't save.
 - **The crest comes just when the time is up and the canoe hasn't landed,** and takes one pot if
-  there is one. The time is three seconds for each ten meters, rounded up. The crest changes nothing
-  else, and doesn't come again on that reach (river.stet, trip.stet, run.stet).
+  there is one. The time is three seconds for each ten meters, rounded up. The crest doesn't move
+  the canoe or disturb a message, and doesn't come again on that reach (river.stet, trip.stet,
+  run.stet).
 - **A lookout says "hurry" by itself only if you were behind at her call,** by the exact distance
-  and time (trip.stet, lookout.stet). With no hazard in your path, she says it if you're behind and
-  "clear" if you aren't, as soon as she could start a warning, unless that was the last message
+  and time (trip.stet, lookout.stet).
+- **If she sees no hazard in your path, she says "hurry" if you're behind and "clear" if you
+  aren't.** She starts as soon as she could start a warning, but says neither twice running
   (trip.stet).
-- **"Hurry" by itself is never late.** It's good just if a lookout would still have said it when it
-  arrived, and is otherwise stale (message.stet, trip.stet).
-- **The best run is replaced just by an ended run that beats it,** on reaches, then pots, then time
-  (run.stet, ledger.stet). When a run has ended, and what it counts as, are only tested.
+- **"Hurry" by itself is never late.** It's good if you're still behind when it arrives, with no
+  hazard in your path and in sight. Otherwise it's stale (message.stet, trip.stet).
+- **The best run is replaced when an ended run beats it, and only then,** on reaches, then pots,
+  then time (run.stet, ledger.stet). Telling that a run has ended, and adding up its result, are
+  only tested.
 
-The proofs take the river as it's given, and stop at a tick's events, their cues and their turns.
+The proofs cover the game's rules, on whatever river they're given, and not the page around them.
 These are only tested.
 
+- That the page passes each key, press, pause and landing to the rules, and at once saves each lost
+  pot and the crest's coming.
 - That the rivers have their drums in order, a lookout for all their water, and a way through.
 - That the landing never cuts a message short, and how long the drums rest after "hurry".
 - That a paddler who is never behind hears just what she would with no crest. Random paddlers are
