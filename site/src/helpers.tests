@@ -1,4 +1,4 @@
-import test_tabs { BrowserTab, css, open_tab, wait }
+import test_tabs { BrowserTab, css, open_blank_tab, open_tab, wait }
 import ./rules/flood { Reach, river_of }
 import ./rules/hazards { Lane, Position, meter, middle_lane }
 import ./rules/legs { Leg }
@@ -80,6 +80,16 @@ pub fn beats_drawn(tab: BrowserTab, selector: Str) -> Text {
 
 pub fn open_flood(flood: Int) -> BrowserTab {
   tab = open_tab("/?flood={flood}")
+  tab.set_frame_rate(4)
+  tab
+}
+
+// Opens flood 7's first jetty on a touch screen.
+pub fn on_phone() -> BrowserTab {
+  tab = open_blank_tab()
+  tab.add_touch_screen()
+  tab.resize(390, 780)
+  tab.visit("/?flood=7")
   tab.set_frame_rate(4)
   tab
 }
