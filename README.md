@@ -38,6 +38,10 @@ Space, such as Enter gives, switches that pace on, and another switches it off. 
 switches the other off, and outranks a hold that's already under way. Starting any hold, pausing or
 leaving the river switches both off. Letting go never switches anything on.
 
+On the river and in the pause, a tap on a button acts once, whatever other fingers are down. So
+fingers don't scroll or zoom the page there, unless it's zoomed in already, or the pause has to
+scroll for large text.
+
 A message starts at a lookout downstream, and is repeated from drum to drum until it reaches you.
 She gives one call, a stroke on a bell, with its first beat, and her advice counts from where you
 were then. Drummers who pass it on give none. The call is the same for every message and from any
@@ -126,6 +130,8 @@ These are meant.
 - **A screen reader which imitates a pointer's press gets only a brief hold** of Wait or Hurry.
   For up to half a second after a pointer or Space is let go, the next click is taken to be that
   press's own, unless it comes from Enter.
+- **While the page is zoomed in by a pinch,** a sliding thumb moves it, and other fingers' taps can
+  be lost until that lifts. Otherwise there'd be no way to zoom out on the river.
 - **A reload loses the map.** Only the best scores, the river and an unfinished run are kept.
 - **A run is only as safe as the browser's storage.** If that refuses a save, the page goes on
   counting, but a reload goes back to the last save. A browser that's killed can lose a minute of
@@ -216,6 +222,8 @@ These are only tested.
   or late.
 - That the keys work on six layouts and with any modifier, and that a click is told from a press.
   test/keys.mjs sends made-up events, so no real Mac or screen reader has been tried.
+- That each button of the river and the pause acts once for a tap, with other fingers resting,
+  sliding or pinching. Touch is emulated in Chromium, so no real phone has been tried.
 - That the banks' names are clear of the villages', that phrases are drawn apart, and that the
   chosen row is in view, in a table of up to 145 messages.
 - That the legs are fair. On the rivers tried, a simulated paddler who heeds the drums within a

@@ -5,6 +5,7 @@ import ./screens/jetty { Jetty, ReachJetty }
 import ./screens/landing { Landing, ReachLanding }
 import ./screens/paddling { Paddling }
 import ./screens/title { Title }
+import ./screens/touch
 import ./sound/speaker { Speaker, WebSpeaker }
 import ./voyage
 
@@ -15,6 +16,7 @@ view Page() {
     class={if voyage.run is none { "light at-{voyage.leg.name}" } else { "light at-flood" }}
     on.keydown={keys.press(event)}
     on.keyup={keys.release(event)}
+    on.touchend={touch.note_zoom()}
   >
     <Scene
       trip={voyage.trip}

@@ -1,8 +1,8 @@
 // Which pace the paddler is asking for, by holding a control down or by switching it on.
 import ./canoe { Pace }
 
-// A key is known by its place on the keyboard, and a pointer by the button that it's on.
-pub type Control = key(Text) | pointer(Pace)
+// A key is known by its place on the keyboard, and a finger or the mouse by its pointer's id.
+pub type Control = key(Text) | pointer(Int)
 
 pub data Hold { control: Control, pace: Pace }
 

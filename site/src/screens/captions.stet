@@ -8,21 +8,22 @@ import ../rules/phrases { beats_of }
 import ../rules/trip { Trip }
 import ../wording { village_of }
 import ./notation { Beats, FaintBeats }
+import ./touch { TapButton }
 
 const earshot = 40 * meter
 const lingering_ticks = 4000 / tick_ms
 
 pub view CaptionsButton() {
-  <button
+  <TapButton
     aria-label="Captions"
     aria-pressed={logbook.shows_captions}
-    on.click={logbook.toggle_captions()}
+    on.tap={logbook.toggle_captions()}
   >
     <Icon name={if logbook.shows_captions { icons.captions } else { icons.captions_off }}/>
     <span>
       if logbook.shows_captions { "Captions on" } else { "Captions off" }
     </span>
-  </button>
+  </TapButton>
 }
 
 pub view Captions(trip: Trip) {

@@ -11,6 +11,14 @@
   -webkit-user-select: none;
 }
 
+/* Once a sliding thumb starts a scroll or a zoom, the browser keeps every press from the page. So
+   those are allowed only to leave a zoom, or to scroll a pause whose text is too large to fit. */
+.paddling:not(.zoomed), .paddling:not(.zoomed) :global(dialog)::backdrop { touch-action: none; }
+
+@media (min-width: 20em) and (min-height: 28.75em), (min-width: 35.5em) and (min-height: 17.5em) {
+  .paddling:not(.zoomed) :global(dialog) { touch-action: none; }
+}
+
 header { display: flex; align-items: start; gap: .5rem; }
 h1 { margin: 0; font-size: clamp(1rem, 4vw, 1.4rem); }
 

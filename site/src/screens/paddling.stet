@@ -12,6 +12,7 @@ import ../voyage
 import ../wording { clock, reach_title }
 import ./captions { Captions, CaptionsButton }
 import ./notation { Beats }
+import ./touch { TapButton }
 
 // Letting go of a pointer or of Space usually makes a click, which mustn't switch a pace. A click's
 // count doesn't tell those apart, since Space gives none and a screen reader may give one.
@@ -25,6 +26,8 @@ action expect_click() {
 pub view Paddling() {
   <div
     class="paddling"
+    class.zoomed={touch.is_zoomed}
+    role="presentation"
     tabindex="-1"
     autofocus
     on.pointerup={if event.button == 0 { expect_click() }}
@@ -34,9 +37,9 @@ pub view Paddling() {
     <header>
       <Progress/>
       <CaptionsButton/>
-      <button aria-label="Pause" on.click={voyage.pause()}>
+      <TapButton aria-label="Pause" on.tap={voyage.pause()}>
         <Icon name={icons.pause}/><span>"Pause"</span>
-      </button>
+      </TapButton>
     </header>
     <ul class="reminder" aria-label="Phrases">
       for phrase in voyage.phrases {
@@ -94,10 +97,10 @@ view PaceButton(pace: Pace, children: view()) {
   <button
     class="control"
     aria-pressed={voyage.pace == pace}
-    on.pointerdown={voyage.hold(:pointer(pace), pace)}
-    on.pointerup={voyage.release(:pointer(pace))}
-    on.pointerleave={voyage.release(:pointer(pace))}
-    on.pointercancel={voyage.release(:pointer(pace))}
+    on.pointerdown={voyage.hold(:pointer(event.id), pace)}
+    on.pointerup={voyage.release(:pointer(event.id))}
+    on.pointerleave={voyage.release(:pointer(event.id))}
+    on.pointercancel={voyage.release(:pointer(event.id))}
     on.keydown={keys.press_on_button(event, pace)}
     on.keyup={if event.key == " " or event.code == "Space" { expect_click() }}
     on.click={if not expect_click.running { voyage.switch(pace) }}
@@ -116,8 +119,8 @@ view Paused() {
       <p>"You have no pots left, so turning back ends the run."</p>
     }
     <footer class="choices">
-      <button on.click={voyage.start_over()}>"Back to the jetty"</button>
-      <button class="primary" autofocus on.click={voyage.resume()}>"Paddle on"</button>
+      <TapButton on.tap={voyage.start_over()}>"Back to the jetty"</TapButton>
+      <TapButton class="primary" autofocus on.tap={voyage.resume()}>"Paddle on"</TapButton>
     </footer>
   </dialog.Dialog>
 }
