@@ -61,6 +61,15 @@ const player = { nowMs: 0 };
     }
   };
 
+  player.devtools = async (...command) =>
+    (await fetch("/devtools", { method: "POST", body: JSON.stringify(command) })).json();
+
+  player.resize = async (width, height) => {
+    const metrics = { width, height, deviceScaleFactor: 1, mobile: false };
+    await player.devtools("Emulation.setDeviceMetricsOverride", metrics);
+    await player.settle();
+  };
+
   player.find = async label => {
     const button = () =>
       [...document.querySelectorAll("button")].find(it => it.textContent.startsWith(label));

@@ -6,6 +6,7 @@ import { createServer } from "node:http";
 import { tmpdir } from "node:os";
 import { delimiter, join } from "node:path";
 import { arrayBuffer, json, text } from "node:stream/consumers";
+import { devtoolsOf } from "./devtools.mjs";
 
 const timeLimitMs = 180_000;
 
@@ -20,6 +21,7 @@ export async function play(scene, cases, { river = "leg=dawn&river=0", isStyled 
 
   const profile = mkdtempSync(join(tmpdir(), "drums-"));
   const browser = openBrowser(`http://127.0.0.1:${server.address().port}/?${river}`, profile);
+  show.devtools = devtoolsOf(browser);
   const closed = once(browser, "close");
   closed.then(() => show.reject(new Error("Chromium stopped before the scene was over")));
   try {
@@ -45,6 +47,9 @@ async function serve(request, response, show) {
     send("text/javascript", readFileSync(join(process.env.SITE, path)));
   } else if (path.endsWith(".css") && show.isStyled) {
     send("text/css", readFileSync(join(process.env.SITE, path)));
+  } else if (path === "/devtools") {
+    const result = await show.devtools(...await json(request)).catch(show.reject);
+    send("application/json", JSON.stringify(result));
   } else {
     if (path === "/json") show.results.push(await json(request));
     if (path === "/bytes") show.results.push(await arrayBuffer(request));
@@ -73,6 +78,7 @@ function openBrowser(address, profile) {
   if (!program) throw new Error("this needs Chromium, on PATH or in CHROME_PATH");
 
   const flags = ["--headless", "--disable-background-networking", `--user-data-dir=${profile}`];
+  flags.push("--remote-debugging-pipe");
 
   // A scene's clicks aren't a person's, so a real audio context stays suspended on any machine.
   flags.push("--autoplay-policy=document-user-activation-required");
@@ -81,7 +87,7 @@ function openBrowser(address, profile) {
   if (process.getuid?.() === 0) flags.push("--no-sandbox");
 
   // Its helpers share the pipe, so "close" comes only once they have gone too.
-  const stdio = ["ignore", "ignore", "pipe"];
+  const stdio = ["ignore", "ignore", "pipe", "pipe", "pipe"];
   const browser = spawn(program, [...flags, address], { stdio, timeout: timeLimitMs });
   browser.stderr.resume();
   return browser;
