@@ -51,6 +51,9 @@ no word for it, since they show that first beat from any distance.
 If the browser has no Web Audio, or refuses to set it up, the game runs silently. Pushing off with
 captions off then shows a notice that says so.
 
+Nothing that appears unasked on the river covers a button or a caption. So if the browser refuses a
+save, the river doesn't say so. Each pause, jetty and landing does, until that has been saved.
+
 Choosing a leg gives new rocks, and turning back to the jetty keeps them. The address names the
 river, so a link gives a friend the same one. The browser remembers your best trip down each leg, by
 pots and then by time.
@@ -217,7 +220,7 @@ These are only tested.
 - That no failure of sound stops a trip. test/silence.mjs makes each part of Web Audio that the page
   uses throw, from the start and partway down.
 - That the paddling buttons stay in place, and the captions fit, on screens down to 320 by 460 or
-  568 by 280.
+  568 by 280. test/unsaved.mjs looks for anything over them, with storage working, full and blocked.
 - That the captions, the map and its table agree with what was drummed, and say which news was stale
   or late.
 - That the keys work on six layouts and with any modifier, and that a click is told from a press.
@@ -253,5 +256,6 @@ sounds, and screens/ has the rest. The scripts in test/ play the built page thro
 
 It uses Stet's look, icons, dialog, shortcuts, data table and zoomable picture. It leaves out
 toasts, since they'd stack over the paddling buttons and only the latest notice matters, and
-tooltips, since a message's story needs a panel that works by touch. Held keys are handled by hand,
-because the shortcuts widget doesn't report a key's release.
+storage's own notice of a refused save, which would cover them too. It leaves out tooltips, since a
+message's story needs a panel that works by touch. Held keys are handled by hand, because the
+shortcuts widget doesn't report a key's release.

@@ -6,13 +6,15 @@ import ./rules/run { Run }
 import ./rules/score { Score }
 import ./rules/trip { Trip }
 
-live captions = storage.slot("captions", false)
-live scores_by_leg = storage.slot("best-scores", Map<Text, Score>())
-live saved_ledger = storage.slot("flood", Ledger())
+// A slot's own notice of a refused save would cover the paddling buttons.
+live captions = storage.slot("captions", false, shows_notice: false)
+live scores_by_leg = storage.slot("best-scores", Map<Text, Score>(), shows_notice: false)
+live saved_ledger = storage.slot("flood", Ledger(), shows_notice: false)
 
 pub live shows_captions = @captions.value
 pub live ledger = @saved_ledger.value
 pub live first_unpaddled_leg: Leg? = Leg.all.first_where(leg => best(leg) is none)
+pub live has_unsaved_changes = @captions.has_failed or @scores_by_leg.has_failed or @saved_ledger.has_failed
 
 pub fn toggle_captions() { @captions.set(not @shows_captions) }
 

@@ -6,6 +6,7 @@ import ../rules/trip { Trip }
 import ../voyage
 import ../wording { clock }
 import ./landing { MapAndGossip }
+import ./unsaved { Unsaved }
 
 // A run that ended by turning back or reloading has no trip to map.
 pub view Ending(run: Run, trip: Trip) {
@@ -29,6 +30,7 @@ pub view Ending(run: Run, trip: Trip) {
       </div>
     </header>
     <article class="sheet">
+      <Unsaved/>
       <Reaches run={run}/>
       if trip.has_landed() {
         <h2>"The map of reach {run.landings.size}"</h2>

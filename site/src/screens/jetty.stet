@@ -13,6 +13,7 @@ import ../wording { clock, reach_title }
 import ./captions { CaptionsButton }
 import ./notation { Beats }
 import ./practice { Practice }
+import ./unsaved { Unsaved }
 
 table advice(leg: Leg) -> Str {
   :dawn  => "A lookout names the danger, then tells you what to do. Her news is passed from drum to drum, so you'll hear it more than once, louder each time. Act on it just once."
@@ -90,6 +91,7 @@ view Lesson(phrases: List<Phrase>, new: List<Phrase>, is_flood: Bool = false) {
     </p>
   </section>
   <Practice phrases={phrases} is_flood={is_flood}/>
+  <Unsaved/>
   <footer>
     <p class="keys">
       <span>"Tap " <KeyCaps keys="left"/> <KeyCaps keys="right"/> " for one stroke."</span>

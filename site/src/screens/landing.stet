@@ -9,6 +9,7 @@ import ../rules/trip { Trip, pots_aboard }
 import ../voyage
 import ../wording { clock, reach_title }
 import ./gossip_list { GossipList }
+import ./unsaved { Unsaved }
 
 table greeting(pots: Int) -> Str {
   5     => "Not a drop spilled."
@@ -55,6 +56,7 @@ view Account(trip: Trip, place: Str, seconds: Int, heading: Str, children: view(
       <div>
         <p class="kicker">"{place} · {trip.pots()} of {pots_aboard} pots · {clock(seconds)}"</p>
         <h1 tabindex="-1" autofocus>{heading}</h1>
+        <Unsaved/>
       </div>
       children()
     </header>

@@ -64,6 +64,8 @@ h2 { font: 600 1.6rem var(--font-heading); }
 
 @media (max-height: 480px) {
   .paddling { gap: .25rem; }
+  .paddling :global(dialog) { padding-block: .75rem; }
+  .paddling :global(dialog > :is(p, footer)) { margin-block: .5rem 0; }
   .notice span { padding: .3rem .8rem; border-radius: 1rem; font-size: .9rem; line-height: 1.25; }
 }
 

@@ -13,6 +13,7 @@ import ../wording { clock, reach_title }
 import ./captions { Captions, CaptionsButton }
 import ./notation { Beats }
 import ./touch { TapButton }
+import ./unsaved { Unsaved }
 
 // Letting go of a pointer or of Space usually makes a click, which mustn't switch a pace. A click's
 // count doesn't tell those apart, since Space gives none and a screen reader may give one.
@@ -118,6 +119,7 @@ view Paused() {
     if voyage.run?.pots == 0 {
       <p>"You have no pots left, so turning back ends the run."</p>
     }
+    <Unsaved/>
     <footer class="choices">
       <TapButton on.tap={voyage.start_over()}>"Back to the jetty"</TapButton>
       <TapButton class="primary" autofocus on.tap={voyage.resume()}>"Paddle on"</TapButton>

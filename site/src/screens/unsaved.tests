@@ -1,5 +1,7 @@
 import test_tabs { BrowserTab, css, role, wait }
-import ../helpers { SilentSpeaker, afloat, on_phone, open_flood, open_kept_run, paddle_reach }
+import ../helpers {
+  SilentSpeaker, afloat, bump_once, on_phone, open_flood, open_kept_run, paddle_reach,
+}
 import ../sound/speaker { Speaker }
 
 with test_tabs, Speaker = SilentSpeaker {}
@@ -60,4 +62,21 @@ test "a refused save is told at a leg's landing, a reach's, and the end of a run
 
   expect tab.count(css(".map")) == 1 and alerts(tab) == [apology]
   expect (tab.texts(css("h1")) == ["Out of honey"]) == (place == "end")
+}
+
+// A finger can't scroll the pause on these screens.
+test "the pause has room for all that it can say, on the smallest phones" {
+  set_time_limit(120s)
+  tab = on_phone()
+  tab.store(:local, "flood", `{"kept":{"flood":7,"has_met_crest":false,"pots":1,"landings":[]}}`)
+  tab.set_storage_full(true)
+  bump_once(tab)
+  tab.press("p")
+  expect tab.count(css("dialog p")) == 3
+  for (width, height) in [(320, 460), (568, 280)] {
+    tab.resize(width, height)
+    (sheet, heading) = (tab.bounding_box(css("dialog")), tab.bounding_box(css("dialog h2")))
+    buttons = tab.bounding_box(css("dialog footer"))
+    expect sheet.y < heading.y and buttons.y + buttons.height < sheet.y + sheet.height
+  }
 }

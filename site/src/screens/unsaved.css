@@ -1,0 +1,1 @@
+p { margin: 0; color: var(--primary-text); font-weight: 600; }
