@@ -113,3 +113,19 @@ test "turning back keeps the same rocks, and choosing a leg gives new ones" {
     rivers.push(tab.address())
   }
 }
+
+test "the card for hurry just says to paddle hard, on every jetty that has it" {
+  for query in ["leg=noon&river=1", "leg=dusk&river=1", "leg=night&river=1", "flood=7"] {
+    tab = open_tab("/?{query}")
+    expect tab.texts(css(".phrase:nth-child(6) :is(b, small)")) == ["hurry", "Paddle hard."]
+    expect tab.name_of(css(".phrase:nth-child(6) .beats")) == "low high high high"
+  }
+}
+
+test "the rule about the crest says when to ease off, and leaves Push off in view" {
+  tab = open_tab("/?flood=7")
+  expect tab.texts(css(".rules li"))[3]
+    == "The crest is behind you. If the time runs out before you land, it takes one pot, once a reach. The drums say “hurry” when drifting won't get you there in time. Speed leaves less time to steer, so ease off at the lookout's next call. A pause stops the clock."
+  button = tab.bounding_box("Push off")
+  expect button.y + button.height <= 800.0
+}
