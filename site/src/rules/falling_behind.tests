@@ -3,7 +3,7 @@ import random
 import ./canoe { Pace, tick_ms }
 import ./flood { river_of }
 import ./message { Verdict }
-import ./paddlers { paddle_carefully }
+import ./paddlers { Careful, paddle_carefully }
 import ./phrases { Beat, Phrase }
 import ./river { River, Side }
 import ./run { Run }
@@ -98,6 +98,58 @@ test "on a leg, nobody is ever behind" {
   var trip = Trip(River(:dawn, 0))
   _ = hold(edit trip, :wait, 30_000)
   expect heard(trip) == [(400, [:clear])]
+}
+
+fn after_a_long_wait(flood: Int, reach: Int) -> Trip {
+  var trip = Trip(river_of(flood, reach), has_crest: true)
+  _ = hold(edit trip, :wait, 40_000)
+  trip
+}
+
+// This is the careful paddler, taking the jetty's advice: she stops obeying a "hurry" by itself
+// once she has reacted to the next call.
+fn paddle_as_advised(take trip: Trip, reaction_ticks: Int) -> Trip {
+  var paddler = Careful { reaction_ticks }
+  while not trip.has_landed() {
+    paddler.tick(edit trip)
+    latest = trip.gossip.delivered.get(paddler.messages_heeded - 1) else continue
+    next = trip.gossip.delivered.get(paddler.messages_heeded)?.message
+      else trip.gossip.in_the_air
+      else continue
+    if latest.message.words() == [:hurry] and trip.ticks >= next.seen_at_tick + reaction_ticks {
+      paddler.pace = :drift
+    }
+  }
+
+  trip
+}
+
+test "after a long wait on flood 1, hurrying on breaks every pot, and easing off loses just one" {
+  hurried = paddle_carefully(after_a_long_wait(1, 1), 1500 / tick_ms)
+  expect hurried.mishaps.size == 5 and hurried.seconds_left() > 0
+  eased = paddle_as_advised(after_a_long_wait(1, 1), 1500 / tick_ms)
+  expect eased.mishaps == [] and eased.seconds_left() == 0 and eased.pots() == 4
+}
+
+// The bumps and the crest, each of which takes a pot while there is one.
+fn losses(trip: Trip) -> Int {
+  trip.mishaps.size + (if trip.seconds() > trip.river.seconds_allowed() { 1 } else { 0 })
+}
+
+// README.md gives these figures.
+test "after a long wait on floods 0 to 49, easing off saves pots, though not all of them" {
+  set_time_limit(120s)
+  (reaction_ms, totals) = each((1000, (132, 58, 2)), (1500, (551, 212, 54)))
+  var hurried = List<Int>(), eased = List<Int>()
+  for flood in 0..50 {
+    for reach in 1..=5 {
+      trip = after_a_long_wait(flood, reach)
+      hurried.push(losses(paddle_carefully(trip, reaction_ms / tick_ms)))
+      eased.push(losses(paddle_as_advised(trip, reaction_ms / tick_ms)))
+    }
+  }
+
+  expect (hurried.sum(), eased.sum(), eased.count(it => it > 1)) == totals
 }
 
 fn fingerprint(numbers: [Int]) -> Int {
