@@ -79,6 +79,8 @@ reaches, and `?flood=7` names it. Any other value opens the title screen.
   "hurry" by itself, but never twice running, and the drums then rest as they do after "clear". Once
   you've caught up, or the crest has come, "clear" follows. At the landing, "hurry" is good or
   stale, and never late. The first jetty mentions it, and only a flood's ear test has it.
+- **Easing off.** "Hurry" means just "Paddle hard." Speed leaves less time to steer, so when it's
+  said by itself, ease off at the lookout's next call. The first jetty gives that advice.
 - **The end.** With no pots left you still paddle to the landing, and the run ends there. Landing
   reach 5 with a pot reaches the sea. The title screen shows your best ended run, by reaches landed
   with a pot, then by pots, and then by the time on those reaches.
@@ -128,6 +130,11 @@ These are meant.
   paddler who never stops zigzagging can hit a reef with no warning.
 - **"Hurry" by itself isn't a promise of safe water.** It says only that no hazard was in your path
   and in her sight, and a canoe that hurries has less time to heed the next warning.
+- **Easing off at the next call won't save every pot.** The crest may still come, and a slow paddler
+  may still hit something. After waiting 40 seconds on each of the 250 reaches of floods 0 to 49,
+  the careful paddler has 132 bumps and crests if she reacts in one second, or 58 if she eases off.
+  At 1.5 seconds she has 551, or 212. Even then, 54 of the reaches cost her more than the one pot
+  that the crest would.
 - **A message doesn't allow for the canoe's speed.** It's passed to the drum that's nearer at that
   moment, so it can end at one that's no longer the nearest.
 - **A screen reader which imitates a pointer's press gets only a brief hold** of Wait or Hurry.
@@ -238,6 +245,7 @@ These are only tested.
   allows, so she's never behind. It also has both paddlers go down all 500,000 reaches, reacting in
   one second. `stet test` tries each passage at three reactions, and floods 0 to 49 and 99999 in
   full.
+- What easing off saves, for a paddler who starts 40 seconds late.
 - That the flood's rocks are hidden until they're reached, that its links, jetties and endings show
   what they should, and that several tabs agree. The crest's sound is measured, and not the sea's.
 - The canoe's movement, the animals (such as when a hippo leaves), the controls, the lessons and the

@@ -8,7 +8,7 @@ pub table Phrase | meaning: Str {
   right          | "Take one stroke to the right."
   clear          | "Nothing is in your way."
   crocodile      | "A crocodile lurks ahead."
-  hurry          | "Paddle hard until you're past."
+  hurry          | "Paddle hard."
   hippo          | "A hippo stands in the river."
   wait           | "Hold back until she wades off."
 }

@@ -70,7 +70,7 @@ view FloodRules() {
     </li>
     <li>
       <b>"The crest is behind you."</b>
-      " If the time runs out before you land, it takes one pot, once a reach. The drums say “hurry” when drifting won't get you there in time. A pause stops the clock."
+      " If the time runs out before you land, it takes one pot, once a reach. The drums say “hurry” when drifting won't get you there in time. Speed leaves less time to steer, so ease off at the lookout's next call. A pause stops the clock."
     </li>
   </ul>
 }

@@ -30,7 +30,7 @@ const phrase_book: List<(Text, Text, Text)> = [
   ("right", "high high", "Take one stroke to the right."),
   ("clear", "low high low", "Nothing is in your way."),
   ("crocodile", "high low low high", "A crocodile lurks ahead."),
-  ("hurry", "low high high high", "Paddle hard until you're past."),
+  ("hurry", "low high high high", "Paddle hard."),
   ("hippo", "low high high low", "A hippo stands in the river."),
   ("wait", "high low low low", "Hold back until she wades off."),
 ]
