@@ -54,6 +54,9 @@ captions off then shows a notice that says so.
 Nothing that appears unasked on the river covers a button or a caption. So if the browser refuses a
 save, the river doesn't say so. Each pause, jetty and landing does, until that has been saved.
 
+With a high-contrast theme, the beats and the landing's chosen row take the theme's colors. The map
+keeps its own, and so do the marks in its key.
+
 Choosing a leg gives new rocks, and turning back to the jetty keeps them. The address names the
 river, so a link gives a friend the same one. The browser remembers your best trip down each leg, by
 pots and then by time.
@@ -234,6 +237,8 @@ These are only tested.
   test/keys.mjs sends made-up events, so no real Mac or screen reader has been tried.
 - That each button of the river and the pause acts once for a tap, with other fingers resting,
   sliding or pinching. Touch is emulated in Chromium, so no real phone has been tried.
+- That the beats, the map's key and the chosen row can be read with forced colors, dark or light.
+  test/contrast.mjs reads the pixels of Chromium's imitation, so Windows hasn't been tried.
 - That the banks' names are clear of the villages', that phrases are drawn apart, and that the
   chosen row is in view, in a table of up to 145 messages.
 - That the legs are fair. On the rivers tried, a simulated paddler who heeds the drums within a

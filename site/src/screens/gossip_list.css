@@ -10,6 +10,11 @@
 .steps h2 { margin: 0 auto 0 0; }
 .steps button { border: 1px solid var(--rule); background: #fffcf4; }
 
+@media (forced-colors: active) {
+  .messages :global(tr:has([aria-current]) td) { forced-color-adjust: none; --ring: HighlightText; background: Highlight; color: HighlightText; }
+  .row-link[aria-current], .verdict { background: none; color: inherit; }
+}
+
 @media (max-width: 860px) {
   .gossip { grid-template-columns: minmax(0, 1fr); }
   .messages { max-height: 24rem; }

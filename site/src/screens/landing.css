@@ -17,6 +17,13 @@ header > div { flex: 1 1 22rem; }
 .key-seen, .key-heard { width: 13px; height: 13px; border: 3px solid var(--relay); border-radius: 50%; }
 .key-heard { background: var(--relay); }
 
+/* Forced colors leave the map as it is, so each mark in its key keeps its color, on a bit of land. */
+@media (forced-colors: active) {
+  .legend li { forced-color-adjust: none; padding-left: 5px; gap: .7rem; background: linear-gradient(#f1e6cd, #f1e6cd) 0 0 / 32px 100% no-repeat; color: CanvasText; }
+  .key-seen, .key-heard { margin-inline: 4.5px; }
+  .key-seen { background: #fff; }
+}
+
 @media (max-width: 600px) { .map { aspect-ratio: 500 / 388; } }
 
 @keyframes unfold { from { opacity: 0; } }

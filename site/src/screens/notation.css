@@ -13,3 +13,9 @@ i { width: .72em; height: .72em; border-radius: 50%; }
 .high { border-radius: 0; background: var(--high); clip-path: polygon(50% 0, 100% 92%, 0 92%); }
 .low { align-self: end; background: var(--low); }
 .faint { align-self: center; background: currentColor; opacity: .35; filter: blur(2px); }
+
+/* Forced colors would paint over the beats, so they take the theme's own, on a ground like text's. */
+@media (forced-colors: active) {
+  .beats { --high: CanvasText; --low: CanvasText; forced-color-adjust: none; background-color: Canvas; color: CanvasText; }
+  .faint { opacity: .7; }
+}

@@ -23,7 +23,7 @@ header { display: flex; align-items: start; gap: .5rem; }
 h1 { margin: 0; font-size: clamp(1rem, 4vw, 1.4rem); }
 
 .progress { flex: 0 1 15rem; margin-right: auto; font-size: .85rem; font-variant-numeric: tabular-nums; }
-.progress progress { display: block; width: 100%; height: 5px; margin: .35rem 0; }
+.progress progress { display: block; width: 100%; height: 5px; margin: .35rem 0; forced-color-adjust: none; }
 
 .reminder { display: flex; flex-wrap: wrap; justify-content: center; gap: .3rem 1.1rem; margin: 0; padding: 0; font-size: .85rem; }
 .reminder li { display: grid; justify-items: center; margin: 0; }
