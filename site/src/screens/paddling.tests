@@ -95,6 +95,41 @@ test "hurrying and waiting last while they're held, and the later one wins" {
   expect ground_covered(tab) == 8
 }
 
+// Lets time pass while a key repeats, and checks that only that button is lit throughout.
+fn repeat_for(tab: BrowserTab, key: Str, tenths: Int, lit: Text) {
+  for _ in 0..tenths {
+    tab.key_repeat(key)
+    expect pressed(tab) == [lit]
+    wait(100ms)
+  }
+}
+
+test "a repeating key gives way to a later hold of the other button, until that's let go" {
+  set_time_limit(120s)
+  (key, own, other, meters) = each(("up", "Hurry", "Wait", 6), ("down", "Wait", "Hurry", 29))
+  tab = afloat()
+  tab.key_down(key)
+  repeat_for(tab, key, 15, own)
+  tab.hover(other)
+  tab.pointer_down()
+  before = meters_left(tab)
+  repeat_for(tab, key, 50, other)
+  expect before - meters_left(tab) == meters
+  tab.pointer_up()
+  repeat_for(tab, key, 2, own)
+}
+
+test "a key that's pressed after Wait is held takes over, until it's let go" {
+  tab = afloat()
+  tab.hover("Wait")
+  tab.pointer_down()
+  tab.key_down("up")
+  repeat_for(tab, "up", 15, "Hurry")
+  expect ground_covered(tab) == 13
+  tab.key_up("up")
+  expect pressed(tab) == ["Wait"] and ground_covered(tab) <= 1
+}
+
 test "Enter switches a pace on, the other off, and the same one off again" {
   tab = afloat()
   tab.press_in("Hurry", "enter")
