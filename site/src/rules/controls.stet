@@ -27,9 +27,12 @@ pub fn Controls.pace(self) -> Pace {
 
 // A key that's held down repeats, which doesn't start a hold.
 pub fn Controls.hold(edit self, control: Control, pace: Pace) {
-  spec is_repeat = (old @held).any(hold => hold.control == control)
-  claim @switched_on == if is_repeat { old @switched_on } else { none }
-  claim @held == (old @held).filter(hold => hold.control != control) + [Hold { control, pace }]
+  spec was_held = (old @held).any(hold => hold.control == control)
+  claim @switched_on == if was_held { old @switched_on } else { none }
+  claim @held == if was_held { old @held } else { old @held + [Hold { control, pace }] }
+
+  // A control that's already down never takes the pace from another.
+  claim if was_held { @pace() == old @pace() }
 
   if @held.all(hold => hold.control != control) { @switched_on = none }
   @release(control)

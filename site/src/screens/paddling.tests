@@ -130,6 +130,42 @@ test "a key that's pressed after Wait is held takes over, until it's let go" {
   expect pressed(tab) == ["Wait"] and ground_covered(tab) <= 1
 }
 
+// A key that goes down in the pause is first heard of by its repeat.
+test "no key's repeat outranks a later hold, of any kind, even if the key went down in the pause" {
+  set_time_limit(120s)
+  (key, own, other, other_key) = each(
+    ("up", "Hurry", "Wait", "s"),
+    ("s", "Wait", "Hurry", "up"),
+    ("space", "Hurry", "Wait", "down"),
+  )
+  way = each("key", "mouse", "finger")
+  tab = afloat()
+  tab.focus(own)
+  is_paused = key != "space" and each(false, true)
+  if is_paused { tab.press("p") }
+  tab.key_down(key)
+  if is_paused { tab.click("Paddle on") }
+  match way {
+    "key" => tab.key_down(other_key)
+    "mouse" => {
+      tab.hover(other)
+      tab.pointer_down()
+    }
+    else => tab.finger_down(other, 30.0, 30.0)
+  }
+
+  repeat_for(tab, key, 2, other)
+  match way {
+    "key" => tab.key_up(other_key)
+    "mouse" => tab.pointer_up()
+    else => tab.finger_up()
+  }
+
+  expect pressed(tab) == [own]
+  tab.key_up(key)
+  expect pressed(tab) == []
+}
+
 test "Enter switches a pace on, the other off, and the same one off again" {
   tab = afloat()
   tab.press_in("Hurry", "enter")
