@@ -33,6 +33,10 @@ US keyboard, if there is one. Shift makes no difference to any key, and a press 
 Meta belongs to the browser. Letting a key go ends its hold, whatever else is down. A Mac doesn't
 tell the page of a key that's let go under ⌘, so letting go of ⌘ (or Meta) ends every key's hold.
 
+Of the holds that are down, the one that began last sets the pace, unless a switch is on. A key's
+repeat makes its hold no later. A key that's held through a pause counts again from its next repeat,
+as the earliest hold.
+
 The Wait and Hurry buttons are also switches. A click that comes with no press of a pointer or of
 Space, such as Enter gives, switches that pace on, and another switches it off. Switching one on
 switches the other off, and outranks a hold that's already under way. Starting any hold, pausing or
@@ -181,9 +185,8 @@ cues.stet and turns.stet in site/src/sound.
 - **A message is passed on only while that brings it nearer.** When a drummer finishes, it goes to
   the next drum upstream if that one is nearer the canoe, and is otherwise delivered (trip.stet).
 - **The pace is hurry or wait only while a control is held for it, or it's switched on.** Starting a
-  hold switches both off, and letting go ends just that hold and switches nothing. The latest
-  control should win, but that's proved only with each repeat of a held key counted as the latest.
-  So today a held key overrides a later hold of a button, which is a bug (controls.stet).
+  hold switches both off, and letting go ends just that hold and switches nothing. Unless a switch is
+  on, the hold that began last sets the pace, and a repeat makes no hold later (controls.stet).
 - **A high beat is cued as the high drum, and a low one as the low,** tuned within 5% of true. No
   other event of a trip is cued as a drum (cues.stet).
 - **A trip's beats take turns,** at least 0.2 seconds apart. A beat is held back only as long as
@@ -210,8 +213,8 @@ cues.stet and turns.stet in site/src/sound.
 The proofs cover the game's rules, on whatever river they're given, and not the page around them.
 These are only tested.
 
-- That the page passes each key, press, pause and landing to the rules, and at once saves each lost
-  pot and the crest's coming.
+- That the page passes each key, repeat, press, pause and landing to the rules, and at once saves
+  each lost pot and the crest's coming.
 - That the rivers have their drums in order, a lookout for all their water, and a way through.
 - That the landing never cuts a message short, and how long the drums rest after "hurry".
 - That a paddler who is never behind hears just what she would with no crest. Random paddlers are

@@ -48,7 +48,7 @@ pub fn press(event: KeyEvent) {
   key = counts_as(event)
   if voyage.is_afloat and pace_of(key.lower_ascii()) is some(pace) {
     event.prevent_default()
-    voyage.hold(control_of(event), pace)
+    voyage.hold(control_of(event), pace, is_repeat: event.repeat)
   }
 
   // The drums count in strokes, so a key that's held down is still just one.
@@ -58,7 +58,7 @@ pub fn press(event: KeyEvent) {
 
 // Space holds a pace's button down while that has the focus.
 pub fn press_on_button(event: KeyEvent, pace: Pace) {
-  if event.key == " " and not is_for_browser(event) { voyage.hold(control_of(event), pace) }
+  if event.key == " " and not is_for_browser(event) { voyage.hold(control_of(event), pace, is_repeat: event.repeat) }
 }
 
 // A key that types one of A to Z is that letter. Any other is the letter in its place on a US

@@ -25,18 +25,27 @@ pub fn Controls.pace(self) -> Pace {
   @switched_on else @held.last()?.pace else Pace.drift
 }
 
-// A key that's held down repeats, which doesn't start a hold.
-pub fn Controls.hold(edit self, control: Control, pace: Pace) {
+// The holds are kept in the order that they began. A key that went down in a pause, or before the
+// river, is first heard of by a repeat, and so began before the rest.
+pub fn Controls.hold(edit self, control: Control, pace: Pace, is_repeat: Bool) {
   spec was_held = (old @held).any(hold => hold.control == control)
   claim @switched_on == if was_held { old @switched_on } else { none }
-  claim @held == if was_held { old @held } else { old @held + [Hold { control, pace }] }
+  claim @held == if was_held {
+    old @held
+  } else if is_repeat {
+    [Hold { control, pace }] + old @held
+  } else {
+    old @held + [Hold { control, pace }]
+  }
 
-  // A control that's already down never takes the pace from another.
+  // A new press sets the pace, and a control that's already down never takes it from another.
+  claim if not was_held and not is_repeat { @pace() == pace }
   claim if was_held { @pace() == old @pace() }
+  claim if is_repeat and old @held != [] { @held.last() == (old @held).last() }
 
-  if @held.all(hold => hold.control != control) { @switched_on = none }
-  @release(control)
-  @held.push(Hold { control, pace })
+  if @held.any(hold => hold.control == control) { return }
+  @switched_on = none
+  if is_repeat { @held.insert(0, Hold { control, pace }) } else { @held.push(Hold { control, pace }) }
 }
 
 // Letting go ends that hold and no other, and switches nothing.
