@@ -147,6 +147,8 @@ These are meant.
 - **A screen reader which imitates a pointer's press gets only a brief hold** of Wait or Hurry.
   For up to half a second after a pointer or Space is let go, the next click is taken to be that
   press's own, unless it comes from Enter.
+- **Large text or zoom can push paddling buttons off a phone's screen.**
+- **On a small phone that's held sideways, the landing scrolls only by a swipe outside the map.**
 - **While the page is zoomed in by a pinch,** a sliding thumb moves it, and other fingers' taps can
   be lost until that lifts. Otherwise there'd be no way to zoom out on the river.
 - **A reload loses the map.** Only the best scores, the river and an unfinished run are kept.
