@@ -187,8 +187,8 @@ cues.stet and turns.stet in site/src/sound.
 - **A message is passed on only while that brings it nearer.** When a drummer finishes, it goes to
   the next drum upstream if that one is nearer the canoe, and is otherwise delivered (trip.stet).
 - **The pace is hurry or wait only while a control is held for it, or it's switched on.** Starting a
-  hold switches both off, and letting go ends just that hold and switches nothing. Unless a switch is
-  on, the hold that began last sets the pace, and a repeat makes no hold later (controls.stet).
+  hold switches both off, and letting go ends just that hold and switches nothing. Unless a switch
+  is on, the hold that began last sets the pace, and a repeat makes no hold later (controls.stet).
 - **A high beat is cued as the high drum, and a low one as the low,** tuned within 5% of true. No
   other event of a trip is cued as a drum (cues.stet).
 - **A trip's beats take turns,** at least 0.2 seconds apart. A beat is held back only as long as

@@ -58,7 +58,9 @@ pub fn press(event: KeyEvent) {
 
 // Space holds a pace's button down while that has the focus.
 pub fn press_on_button(event: KeyEvent, pace: Pace) {
-  if event.key == " " and not is_for_browser(event) { voyage.hold(control_of(event), pace, is_repeat: event.repeat) }
+  if event.key == " " and not is_for_browser(event) {
+    voyage.hold(control_of(event), pace, is_repeat: event.repeat)
+  }
 }
 
 // A key that types one of A to Z is that letter. Any other is the letter in its place on a US

@@ -14,7 +14,9 @@ live saved_ledger = storage.slot("flood", Ledger(), shows_notice: false)
 pub live shows_captions = @captions.value
 pub live ledger = @saved_ledger.value
 pub live first_unpaddled_leg: Leg? = Leg.all.first_where(leg => best(leg) is none)
-pub live has_unsaved_changes = @captions.has_failed or @scores_by_leg.has_failed or @saved_ledger.has_failed
+
+pub live has_unsaved_changes =
+  @captions.has_failed or @scores_by_leg.has_failed or @saved_ledger.has_failed
 
 pub fn toggle_captions() { @captions.set(not @shows_captions) }
 

@@ -138,7 +138,9 @@ pub fn pause() {
 
 pub fn resume() { @is_paused = false }
 
-pub fn hold(control: Control, wanted: Pace, is_repeat: Bool = false) { @controls.hold(control, wanted, is_repeat) }
+pub fn hold(control: Control, wanted: Pace, is_repeat: Bool = false) {
+  @controls.hold(control, wanted, is_repeat)
+}
 
 pub fn release(control: Control) { @controls.release(control) }
 

@@ -30,13 +30,14 @@ pub fn Controls.pace(self) -> Pace {
 pub fn Controls.hold(edit self, control: Control, pace: Pace, is_repeat: Bool) {
   spec was_held = (old @held).any(hold => hold.control == control)
   claim @switched_on == if was_held { old @switched_on } else { none }
-  claim @held == if was_held {
-    old @held
-  } else if is_repeat {
-    [Hold { control, pace }] + old @held
-  } else {
-    old @held + [Hold { control, pace }]
-  }
+  claim @held
+    == if was_held {
+      old @held
+    } else if is_repeat {
+      [Hold { control, pace }] + old @held
+    } else {
+      old @held + [Hold { control, pace }]
+    }
 
   // A new press sets the pace, and a control that's already down never takes it from another.
   claim if not was_held and not is_repeat { @pace() == pace }
@@ -45,7 +46,11 @@ pub fn Controls.hold(edit self, control: Control, pace: Pace, is_repeat: Bool) {
 
   if @held.any(hold => hold.control == control) { return }
   @switched_on = none
-  if is_repeat { @held.insert(0, Hold { control, pace }) } else { @held.push(Hold { control, pace }) }
+  if is_repeat {
+    @held.insert(0, Hold { control, pace })
+  } else {
+    @held.push(Hold { control, pace })
+  }
 }
 
 // Letting go ends that hold and no other, and switches nothing.
