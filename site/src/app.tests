@@ -35,6 +35,16 @@ test "a hippo that nobody waited for looms out of the fog, and is bumped" {
   expect tab.texts(css(".notice span")) == ["You barge into the hippo, and she barges back."]
 }
 
+test "a crocodile bites a canoe that drifts" {
+  set_time_limit(120s)
+  tab = open_tab("/?leg=noon&river=0")
+  tab.set_frame_rate(4)
+  tab.click("Push off")
+  wait(24500ms)
+  expect tab.texts(css(".progress p"))[0].ends_with("3 pots · 0:24")
+  expect tab.texts(css(".notice span")) == ["Too slow. The crocodile bites the hull."]
+}
+
 test "following the captions gets all the honey past rocks, hippos, currents and a crocodile" {
   set_time_limit(180s)
   tab = open_tab("/?leg=dusk&river=3")

@@ -2,7 +2,7 @@
 import test_tabs { becomes_true, css, open_tab, wait }
 import ./helpers {
   SilentSpeaker, afloat, meters_left, bump_once, drumming_heard, first_jetty, flood_card, jetty_of,
-  open_flood, open_kept_run, paddle_reach, second_jetty,
+  open_flood, open_kept_run, paddle_reach, second_jetty, wait_for_map,
 }
 import ./map/chart { midstream }
 import ./sound/speaker { Speaker }
@@ -95,6 +95,26 @@ test "a landing has the map and the gossip, and leads on to the next jetty, as a
   expect jetty_of(tab) == second_jetty(4) and tab.count(css(".rules")) == 0
 }
 
+test "drifting down flood 7's first reach leaves one pot, and its 103.46 seconds count as 1:44" {
+  set_time_limit(240s)
+  tab = open_flood(7)
+  tab.click("Push off")
+  wait_for_map(tab)
+  expect tab.texts(css("header .kicker")) == ["Reach 1 of 5 · 1 of 5 pots · 1:44"]
+}
+
+test "the crest says so when it finds no pot" {
+  set_time_limit(240s)
+  tab = open_kept_run([], 1)
+  tab.click("Push off")
+  wait(20s)
+  expect tab.count(css(".scene .pot")) == 0
+  tab.key_down("down")
+  wait(98s)
+  expect tab.texts(css(".progress p, .notice span"))
+    == ["278 m to go · 0 pots · 0:00 left", "Time's up. The crest finds no pot to take."]
+}
+
 test "a landing's greeting counts a pot that was lost before turning back" {
   set_time_limit(240s)
   pots = each(4, 3)
@@ -112,7 +132,7 @@ test "the map marks where the crest came" {
   tab.press_in("Wait", "enter")
   wait(118s)
   tab.press_in("Hurry", "enter")
-  while tab.count(css(".map")) == 0 { wait(10s) }
+  wait_for_map(tab)
   expect tab.attribute(css(".map .crest"), "transform")
     == "translate(177.2 {midstream(177.2).to_fixed(1)})"
 }
@@ -134,7 +154,7 @@ test "hurry is drummed, captioned and mapped, and its story tells of the crest" 
   tab.key_up("up")
   wait(28s)
   tab.key_down("up")
-  while tab.count(css(".map")) == 0 { wait(10s) }
+  wait_for_map(tab)
 
   expect tab.texts(css(".message .said"))[..4] == ["clear", "hurry", "clear", "hurry"]
   expect tab.texts(css(".verdict"))[..4] == List.filled(4, "good")

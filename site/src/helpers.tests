@@ -51,12 +51,16 @@ pub fn landed() -> BrowserTab {
   tab
 }
 
+pub fn wait_for_map(tab: BrowserTab) {
+  while tab.count(css(".map")) == 0 { wait(10s) }
+}
+
 // This paddler never steers. River 5 of the night leg then has 29 messages.
-pub fn drifted_down(leg: Leg) -> BrowserTab {
-  tab = open_tab("/?leg={leg.name}&river=5")
+pub fn drifted_down(leg: Leg, river: Int = 5) -> BrowserTab {
+  tab = open_tab("/?leg={leg.name}&river={river}")
   tab.set_frame_rate(4)
   tab.click("Push off")
-  while tab.count(css(".map")) == 0 { wait(10s) }
+  wait_for_map(tab)
   tab
 }
 

@@ -23,6 +23,13 @@ test "a canoe drifts at four meters a second, and the clock stops at the landing
   expect trip.has_landed() and trip.seconds() == 15 and trip.pots() == 5
 }
 
+test "drifting takes 67.34 seconds on dawn's river 0, and 103.46 on flood 7's first reach" {
+  (river, ms) = each((River(:dawn, 0), 67_340), (river_of(7, 1), 103_460))
+  var trip = Trip(river)
+  _ = paddle_for(edit trip, 120, :drift)
+  expect trip.ticks * tick_ms == ms
+}
+
 test "each stroke is one lane, as far as the bank" {
   var trip = trip_past([])
   expect trip.stroke(:left)

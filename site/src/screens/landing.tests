@@ -1,5 +1,8 @@
 import test_tabs { BoundingBox, BrowserTab, css, wait }
-import ../helpers { SilentSpeaker, beats_drawn, drifted_down, drumming_heard, in_letters, landed }
+import ../helpers {
+  SilentSpeaker, afloat, beats_drawn, drifted_down, drumming_heard, in_letters, landed,
+  wait_for_map,
+}
 import ../map/chart { midstream }
 import ../sound/speaker { Speaker }
 
@@ -27,6 +30,81 @@ test "the landing gives the result, and maps the rocks and where they were hit" 
   expect route.ends_with(on_map(240, 1).cut(' ').1 else "no height")
   tab.click("On to Crocodile Bend")
   expect tab.texts(css("h1")) == ["Crocodile Bend"] and tab.count(css(".scene .pot")) == 5
+}
+
+test "drifting down dawn's river 0 breaks every pot, and the map opens on the first late news" {
+  set_time_limit(120s)
+  tab = drifted_down(:dawn, river: 0)
+  expect tab.texts(css("header .kicker, h1"))
+    == ["Heron Landing · 0 of 5 pots · 1:07", "No honey, but what a story."]
+  expect tab.texts(css(".story h2, .story p")) == [
+    "Message 4 of 14",
+    "The lookout at Ilua saw you in midstream, with a rock 2 m ahead. Her news took 3 drums and 3.8 seconds to reach you. By then you had already reached the danger.",
+  ]
+
+  tab.click("Again, with new rocks")
+  expect tab.texts(css("h1")) == ["The Shallows"] and tab.count(css(".scene .pot")) == 5
+  expect tab.address().starts_with("/?leg=dawn&river=") and tab.address() != "/?leg=dawn&river=0"
+}
+
+// README.md gives these strokes, which are ten seconds apart.
+test "each stroke that answers a warning saves a pot, and the greeting goes by the pots" {
+  set_time_limit(300s)
+  (strokes, result, heading) = each(
+    (5, "5 of 5 pots · 1:00", "Not a drop spilled."),
+    (4, "4 of 5 pots · 1:01", "Most of the honey made it."),
+    (3, "3 of 5 pots · 1:03", "Most of the honey made it."),
+    (2, "2 of 5 pots · 1:04", "They heard you coming. Every bump."),
+    (1, "1 of 5 pots · 1:05", "They heard you coming. Every bump."),
+  )
+  tab = afloat()
+  tab.set_frame_rate(4)
+  wait(8s)
+  for side in ["right", "right", "left", "left", "left"][..strokes] {
+    tab.press(side)
+    wait(10s)
+  }
+
+  wait_for_map(tab)
+  expect tab.texts(css("header .kicker, h1")) == ["Heron Landing · {result}", heading]
+}
+
+test "strokes are lost while a reef has the canoe stopped, with no word of reeds" {
+  set_time_limit(120s)
+  tab = afloat()
+  wait(13500ms)
+  for _ in 0..4 { tab.press("left") }
+  expect tab.texts(css(".notice span")) == ["Crunch. You hit a rock."]
+  tab.set_frame_rate(4)
+  wait_for_map(tab)
+  expect tab.texts(css("header .kicker, .story h2"))
+    == ["Heron Landing · 0 of 5 pots · 1:07", "Message 4 of 14"]
+}
+
+// The numbers of the messages whose marks are wholly inside the map's frame.
+fn numbers_in_view(tab: BrowserTab) -> List<Int> {
+  map = tab.bounding_box(css(".map"))
+  var numbers = List<Int>()
+  for n, mark in tab.bounding_boxes(css(".message circle")) {
+    if map.x < mark.x < map.x + map.width - mark.width
+        and map.y < mark.y < map.y + map.height - mark.height {
+      numbers.push(n + 1)
+    }
+  }
+
+  numbers
+}
+
+test "a phone's map opens zoomed in on the chosen message, and a wide screen's shows them all" {
+  set_time_limit(180s)
+  width = each(390, 1280)
+  tab = afloat()
+  tab.set_frame_rate(4)
+  tab.resize(width, 780)
+  wait_for_map(tab)
+  numbers = numbers_in_view(tab)
+  expect numbers.has(4) and (numbers.size == 14) == (width == 1280)
+  expect tab.is_disabled("Show all") == (width == 1280)
 }
 
 fn number_at(tab: BrowserTab, selector: Str, attribute: Str) -> F64 {

@@ -61,3 +61,29 @@ test "best trips from before the Flood still show, even if what's kept of it can
   expect tab.texts(css("nav small"))[0] == "Best: 4 pots in 2:10"
   expect flood_card(tab) == [blurb, "Start a new flood"]
 }
+
+test "the main button offers the first leg that has no best trip, or else the last" {
+  (legs, label) = each(
+    ("dawn dusk", "On to Crocodile Bend"),
+    ("dawn noon dusk night", "On to The Long Dark"),
+    ("noon", "Learn the drums"),
+  )
+  scores = legs.split(' ').list().map(leg => "\"{leg}\":" + `{"pots":4,"seconds":130}`)
+  tab = open_tab("/")
+  tab.store(:local, "best-scores", `{` + scores.join(",") + `}`)
+  tab.reload()
+  expect tab.texts(css(".start")) == [label]
+}
+
+test "the title screen keeps the light of the last leg that was chosen, even after a flood" {
+  tab = open_tab("/")
+  expect tab.count(css("main.at-dawn")) == 1
+  for (step, light) in [
+    ("The Long Dark", "night"), ("All legs", "night"), ("Start a new flood", "flood"),
+    ("All legs", "night"),
+  ] {
+    tab.click(step)
+    expect tab.count(css("main.at-{light}")) == 1
+    expect (tab.count(css("#lamplight")) == 1) == (light == "night")
+  }
+}
