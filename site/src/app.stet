@@ -13,7 +13,7 @@ with Speaker = WebSpeaker {}
 
 view Page() {
   <main
-    class={if voyage.run is none { "light at-{voyage.leg.name}" } else { "light at-flood" }}
+    class={if voyage.course is :leg(leg, _) { "light at-{leg.name}" } else { "light at-flood" }}
     on.keydown={keys.press(event)}
     on.keyup={keys.release(event)}
     on.touchend={touch.note_zoom()}
@@ -22,23 +22,18 @@ view Page() {
       trip={voyage.trip}
       camera={voyage.camera}
       stroke={voyage.last_stroke}
-      is_night={voyage.is_night}
-      is_at_sea={voyage.is_at_sea}
+      is_night={voyage.course.is_at_night()}
+      is_at_sea={voyage.course.has_reached_sea()}
     />
-    match voyage.stage {
-      :title => <Title/>
-      :jetty => if voyage.run is some(run) {
-        <ReachJetty run={run} trip={voyage.trip}/>
-      } else {
-        <Jetty leg={voyage.leg}/>
-      }
-      :river => <Paddling/>
-      :landing => if voyage.run is some(run) {
-        <ReachLanding run={run} trip={voyage.trip}/>
-      } else {
-        <Landing leg={voyage.leg} trip={voyage.trip}/>
-      }
-      :ending => if voyage.run is some(run) { <Ending run={run} trip={voyage.trip}/> }
+    match (voyage.stage, voyage.course) {
+      (:title, _) => <Title/>
+      (:river, _) => <Paddling/>
+      (:jetty, :leg(leg, _)) => <Jetty leg={leg}/>
+      (:landing, :leg(leg, _)) => <Landing leg={leg} trip={voyage.trip}/>
+      (:jetty, :flood(run)) => <ReachJetty run={run} trip={voyage.trip}/>
+      (:landing, :flood(run)) => <ReachLanding run={run} trip={voyage.trip}/>
+      (:ending, :flood(run)) => <Ending run={run} trip={voyage.trip}/>
+      (:ending, :leg(_, _)) => {}
     }
   </main>
 }

@@ -4,13 +4,10 @@ import ./logbook
 import ./notices
 import ./rules/canoe { Pace, tick_ms }
 import ./rules/controls { Control, Controls }
+import ./rules/course { Course }
 import ./rules/flood { Flood, flood_count, parse_flood }
 import ./rules/legs { Leg }
-import ./rules/phrases { Phrase }
-import ./rules/river { River, Side }
-import ./rules/run { Run }
-import ./rules/score { Score }
-import ./rules/trip { Trip }
+import ./rules/river { Side }
 import ./scene/bow { Stroke }
 import ./scene/camera { Camera }
 import ./sound/cues { Cue, cue_for, sea_music }
@@ -25,90 +22,87 @@ const sound_lag_ms = 40.0
 pub type Stage = title | jetty | river | landing | ending
 
 pub var stage = Stage.title
-pub var leg = Leg.dawn
-pub var trip = Trip(River(:dawn, 0))
+pub var course = Course.leg(:dawn, 0)
+pub var trip = @course.trip()
 pub var camera = Camera {}
 pub var last_stroke: Stroke? = none
 pub var is_paused = false
-var seed = 0
 var controls = Controls()
 
-// In the Flood, this is the run as it stands. Otherwise it's none, and the trip is down `leg`.
-pub var run: Run? = none
+// The title screen shows the last leg that was chosen, even if a flood has come since.
+var backdrop = @course
 
 pub live pace = @controls.pace()
 pub live is_afloat = @stage == :river and not @is_paused
-pub live is_night = @run is none and @leg == :night
-pub live is_at_sea = @run is some(run) and run.has_reached_sea()
-pub live phrases: List<Phrase> = if @run is none { @leg.phrases() } else { Phrase.all }
 
 // The address names the river, so that a link to it gives a friend the same rocks.
 task follow_link {
   if router.query("flood") is some(number) { return open_flood(parse_flood(number) else return) }
   linked_leg = Leg.from_name(router.query("leg") else "") else return
-  moor(linked_leg, (router.query("river") else "").to_int() else return)
+  moor(:leg(linked_leg, (router.query("river") else "").to_int() else return))
 }
 
 // If another tab moves the run on or replaces it, this one goes where a reload would take it.
 task follow_other_tabs {
   restart on logbook.ledger.kept
 
-  seen = @run else return
-  is_behind = match @stage {
+  :flood(seen) = @course else return
+  is_out_of_date = match @stage {
     :jetty => logbook.ledger.run_on(seen.flood) != seen
     :river => logbook.ledger.kept != seen and not seen.has_ended()
     else => false
   }
 
-  if is_behind { open_flood(seen.flood) }
+  if is_out_of_date { catch_up() }
 }
 
-pub fn choose(chosen: Leg) { moor(chosen, Random.below(100_000)) }
+pub fn choose(leg: Leg) { moor(:leg(leg, Random.below(100_000))) }
 
 // A new flood is neither the one just paddled nor the kept run's, which would be continued.
 pub fn choose_flood() {
   loop {
     flood = Random.below(flood_count)
-    if flood != @run?.flood and flood != logbook.ledger.kept?.flood { return open_flood(flood) }
+    was_just_paddled = @course is :flood(run) and run.flood == flood
+    if not was_just_paddled and flood != logbook.ledger.kept?.flood { return open_flood(flood) }
   }
 }
 
-pub fn open_flood(flood: Flood) { moor_run(logbook.ledger.run_on(flood)) }
+pub fn open_flood(flood: Flood) { moor(logbook.course_of(flood)) }
 
-pub fn start_over() {
-  if @run is some(run) { moor_run(run) } else { moor(@leg, @seed) }
+pub fn start_over() { moor(@course) }
+
+// Goes where a reload would, once another tab has moved the run on.
+fn catch_up() { moor(logbook.latest(@course)) }
+
+fn moor(course: Course) {
+  if course is :leg(_, _) { @backdrop = course }
+  load_canoe(course)
+  step_ashore(:jetty)
+  match course {
+    :leg(leg, seed) => router.replace("?leg={leg.name}&river={seed}")
+    :flood(run) => router.replace("?flood={run.flood}")
+  }
 }
 
-fn moor(chosen: Leg, river_seed: Int) {
-  @leg = chosen
-  @seed = river_seed
-  @run = none
-  load_canoe()
-  @stage = :jetty
-  router.replace("?leg={chosen.name}&river={river_seed}")
-}
-
-fn moor_run(run: Run) {
-  @run = run
-  load_canoe()
-  if run.has_ended() { end_run() } else { @stage = :jetty }
-  router.replace("?flood={run.flood}")
-}
-
-fn end_run() {
-  logbook.forget_ended_run()
-  @stage = :ending
+// A run that has ended has its ending in place of a jetty or a landing.
+fn step_ashore(stage: Stage) {
+  if @course.has_ended() {
+    logbook.forget_ended_run()
+    @stage = :ending
+  } else {
+    @stage = stage
+  }
 }
 
 pub fn leave() {
-  @run = none
-  load_canoe()
+  load_canoe(@backdrop)
   @stage = :title
   router.replace("?")
 }
 
-fn load_canoe() {
-  @trip = if @run is some(run) { run.trip() } else { Trip(River(@leg, @seed)) }
+fn load_canoe(course: Course) {
+  @course = course
+  @trip = course.trip()
   @camera = Camera {}
   @last_stroke = none
   @controls = Controls()
@@ -116,7 +110,7 @@ fn load_canoe() {
 }
 
 pub fn push_off() {
-  if @run is some(run) and not logbook.push_off(run) { return open_flood(run.flood) }
+  if not logbook.push_off(@course) { return catch_up() }
   @stage = :river
   resume()
   warn_if_silent()
@@ -183,7 +177,7 @@ task birdsong {
   loop {
     await sleep(6s + 1s * Random.below(10))
     pan = F64(Random.below(19) - 9) / 10.0
-    tuning = if @is_night { 0.4 } else { 0.8 + F64(Random.below(5)) / 10.0 }
+    tuning = if @course.is_at_night() { 0.4 } else { 0.8 + F64(Random.below(5)) / 10.0 }
     Speaker.play(Cue { sound: :bird, loudness: 0.03, pan, remoteness: 0.35, tuning }, 0.0)
   }
 }
@@ -214,35 +208,25 @@ task flow {
     }
 
     @camera.follow(@trip.canoe, unspent_ms / F64(tick_ms), frame_ms / 1000.0)
-    keep_run()
+    take_stock()
   }
 
   land()
 }
 
-// A lost pot is saved in the frame that shows it, so no reload is quick enough to get it back. Once
-// the last has gone, the run's outcome is settled, and there's nothing more to save.
-fn keep_run() {
-  before = @run else return
-  after = before.after(@trip)
-  if after == before { return }
-  if before.has_ended() or logbook.record_run(before, @trip) {
-    @run = after
-  } else {
-    open_flood(before.flood)
-  }
+// A lost pot is saved in the frame that shows it, so no reload is quick enough to get it back.
+fn take_stock() {
+  if not logbook.record(@course, @trip) { return catch_up() }
+  after = @course.after(@trip)
+  if after != @course { @course = after }
 }
 
 fn land() {
-  if @run is none {
-    logbook.record(@leg, Score { pots: @trip.pots(), seconds: @trip.seconds() })
-  }
-
   Speaker.play(Cue { sound: :welcome, loudness: 0.35, remoteness: 0.2 }, 0.0)
-  if @is_at_sea {
+  if @course.has_reached_sea() {
     for (delay_seconds, cue) in sea_music { Speaker.play(cue, delay_seconds) }
   }
 
   @controls = Controls()
-  if @run is some(run) and run.has_ended() { end_run() } else { @stage = :landing }
+  step_ashore(:landing)
 }

@@ -25,6 +25,8 @@ action expect_click() {
 
 // A phone may give a button the click of a finger that only came near, so any pointer counts.
 pub view Paddling() {
+  live phrases = voyage.course.phrases()
+
   <div
     class="paddling"
     class.zoomed={touch.is_zoomed}
@@ -43,7 +45,7 @@ pub view Paddling() {
       </TapButton>
     </header>
     <ul class="reminder" aria-label="Phrases">
-      for phrase in voyage.phrases {
+      for phrase in @phrases {
         <li>{phrase.name} <Beats beats={beats_of(phrase)}/></li>
       }
     </ul>
@@ -63,22 +65,20 @@ pub view Paddling() {
 
 view Progress() {
   live meters_left = max(0, voyage.trip.river.length - voyage.trip.canoe.along).ceil_div(meter)
-  live time: Text = if voyage.run is none {
-    clock(voyage.trip.seconds())
-  } else {
-    "{clock(voyage.trip.seconds_left())} left"
+
+  (title, time): (Text, Text) = match voyage.course {
+    :leg(leg, _) => (leg.title, clock(voyage.trip.seconds()))
+    :flood(run) => (reach_title(run.reach()), "{clock(voyage.trip.seconds_left())} left")
   }
 
   <div class="progress">
-    <h1>
-      if voyage.run is some(run) { {reach_title(run.reach())} } else { {voyage.leg.title} }
-    </h1>
+    <h1>{title}</h1>
     <progress
       aria-label="Distance paddled"
       max={voyage.trip.river.length}
       value={voyage.trip.canoe.along}
     ></progress>
-    <p>"{@meters_left} m to go · {voyage.trip.pots().with_noun("pot", "pots")} · {@time}"</p>
+    <p>"{@meters_left} m to go · {voyage.trip.pots().with_noun("pot", "pots")} · {time}"</p>
   </div>
 }
 
@@ -116,7 +116,7 @@ view Paused() {
   <dialog.Dialog aria-label="Paused" on.close={voyage.resume()} on.keydown={keys.press(event)}>
     <h2>"The river waits"</h2>
     <p>"Tap left or right for one stroke. Hold up to hurry, or down to wait."</p>
-    if voyage.run?.pots == 0 {
+    if voyage.course.has_ended() {
       <p>"You have no pots left, so turning back ends the run."</p>
     }
     <Unsaved/>
