@@ -1,3 +1,4 @@
+import ./boat
 import ./keys
 import ./scene/scene { Scene }
 import ./screens/ending { Ending }
@@ -9,6 +10,11 @@ import ./screens/touch
 import ./sound/speaker { Speaker, WebSpeaker }
 import ./voyage
 
+// These have only tasks, which start with the page.
+import ./other_tabs
+import ./ambience
+import ./clock
+
 with Speaker = WebSpeaker {}
 
 view Page() {
@@ -19,9 +25,9 @@ view Page() {
     on.touchend={touch.note_zoom()}
   >
     <Scene
-      trip={voyage.trip}
-      camera={voyage.camera}
-      stroke={voyage.last_stroke}
+      trip={boat.trip}
+      camera={boat.camera}
+      stroke={boat.last_stroke}
       is_night={voyage.course.is_at_night()}
       is_at_sea={voyage.course.has_reached_sea()}
     />
@@ -29,10 +35,10 @@ view Page() {
       (:title, _) => <Title/>
       (:river, _) => <Paddling/>
       (:jetty, :leg(leg, _)) => <Jetty leg={leg}/>
-      (:landing, :leg(leg, _)) => <Landing leg={leg} trip={voyage.trip}/>
-      (:jetty, :flood(run)) => <ReachJetty run={run} trip={voyage.trip}/>
-      (:landing, :flood(run)) => <ReachLanding run={run} trip={voyage.trip}/>
-      (:ending, :flood(run)) => <Ending run={run} trip={voyage.trip}/>
+      (:landing, :leg(leg, _)) => <Landing leg={leg} trip={boat.trip}/>
+      (:jetty, :flood(run)) => <ReachJetty run={run} trip={boat.trip}/>
+      (:landing, :flood(run)) => <ReachLanding run={run} trip={boat.trip}/>
+      (:ending, :flood(run)) => <Ending run={run} trip={boat.trip}/>
       (:ending, :leg(_, _)) => {}
     }
   </main>

@@ -1,5 +1,6 @@
 // What the keyboard does.
 import widgets/shortcuts { Command }
+import ./helm
 import ./logbook
 import ./recital
 import ./rules/canoe { Pace }
@@ -48,7 +49,7 @@ pub fn press(event: KeyEvent) {
   key = counts_as(event)
   if voyage.is_afloat and pace_of(key.lower_ascii()) is some(pace) {
     event.prevent_default()
-    voyage.hold(control_of(event), pace, is_repeat: event.repeat)
+    helm.hold(control_of(event), pace, is_repeat: event.repeat)
   }
 
   // The drums count in strokes, so a key that's held down is still just one.
@@ -59,7 +60,7 @@ pub fn press(event: KeyEvent) {
 // Space holds a pace's button down while that has the focus.
 pub fn press_on_button(event: KeyEvent, pace: Pace) {
   if event.key == " " and not is_for_browser(event) {
-    voyage.hold(control_of(event), pace, is_repeat: event.repeat)
+    helm.hold(control_of(event), pace, is_repeat: event.repeat)
   }
 }
 
@@ -74,8 +75,8 @@ fn is_for_browser(event: KeyEvent) -> Bool { event.ctrl or event.meta or event.a
 
 // A Mac doesn't report a key that's let go while ⌘ is down, so none counts as held after that.
 pub fn release(event: KeyEvent) {
-  if event.key == "Meta" { voyage.release_keys() }
-  voyage.release(control_of(event))
+  if event.key == "Meta" { helm.release_keys() }
+  helm.release(control_of(event))
 }
 
 // What a key types can change while it's down, but its place can't. An on-screen key has no place.

@@ -1,6 +1,8 @@
 // What's laid over the scene while the canoe is on the river.
 import icons { Icon }
 import widgets/dialog
+import ../boat
+import ../helm
 import ../keys
 import ../logbook
 import ../notices
@@ -49,7 +51,7 @@ pub view Paddling() {
         <li>{phrase.name} <Beats beats={beats_of(phrase)}/></li>
       }
     </ul>
-    if logbook.shows_captions { <Captions trip={voyage.trip}/> }
+    if logbook.shows_captions { <Captions trip={boat.trip}/> }
     <p class="notice" role="status">
       if not notices.notice.is_empty() { <span>{notices.notice}</span> }
     </p>
@@ -64,21 +66,21 @@ pub view Paddling() {
 }
 
 view Progress() {
-  live meters_left = max(0, voyage.trip.river.length - voyage.trip.canoe.along).ceil_div(meter)
+  live meters_left = max(0, boat.trip.river.length - boat.trip.canoe.along).ceil_div(meter)
 
   (title, time): (Text, Text) = match voyage.course {
-    :leg(leg, _) => (leg.title, clock(voyage.trip.seconds()))
-    :flood(run) => (reach_title(run.reach()), "{clock(voyage.trip.seconds_left())} left")
+    :leg(leg, _) => (leg.title, clock(boat.trip.seconds()))
+    :flood(run) => (reach_title(run.reach()), "{clock(boat.trip.seconds_left())} left")
   }
 
   <div class="progress">
     <h1>{title}</h1>
     <progress
       aria-label="Distance paddled"
-      max={voyage.trip.river.length}
-      value={voyage.trip.canoe.along}
+      max={boat.trip.river.length}
+      value={boat.trip.canoe.along}
     ></progress>
-    <p>"{@meters_left} m to go · {voyage.trip.pots().with_noun("pot", "pots")} · {time}"</p>
+    <p>"{@meters_left} m to go · {boat.trip.pots().with_noun("pot", "pots")} · {time}"</p>
   </div>
 }
 
@@ -97,14 +99,14 @@ view StrokeButton(side: Side, children: view()) {
 view PaceButton(pace: Pace, children: view()) {
   <button
     class="control"
-    aria-pressed={voyage.pace == pace}
-    on.pointerdown={voyage.hold(:pointer(event.id), pace)}
-    on.pointerup={voyage.release(:pointer(event.id))}
-    on.pointerleave={voyage.release(:pointer(event.id))}
-    on.pointercancel={voyage.release(:pointer(event.id))}
+    aria-pressed={helm.pace == pace}
+    on.pointerdown={helm.hold(:pointer(event.id), pace)}
+    on.pointerup={helm.release(:pointer(event.id))}
+    on.pointerleave={helm.release(:pointer(event.id))}
+    on.pointercancel={helm.release(:pointer(event.id))}
     on.keydown={keys.press_on_button(event, pace)}
     on.keyup={if event.key == " " or event.code == "Space" { expect_click() }}
-    on.click={if not expect_click.running { voyage.switch(pace) }}
+    on.click={if not expect_click.running { helm.switch(pace) }}
     on.contextmenu={event.prevent_default()}
   >
     children()

@@ -1,5 +1,7 @@
 import test_tabs { wait }
 import ./helpers { afloat, drumming_heard }
+import ./sound/cues { Cue }
+import ./sound/speaker { Speaker }
 import ./sound/turns { Turns }
 
 with test_tabs, Speaker = TimedSpeaker {}
