@@ -5,8 +5,8 @@ import ./screens/ending { Ending }
 import ./screens/jetty { Jetty, ReachJetty }
 import ./screens/landing { Landing, ReachLanding }
 import ./screens/paddling { Paddling }
+import ./screens/pinch
 import ./screens/title { Title }
-import ./screens/touch
 import ./sound/speaker { Speaker, WebSpeaker }
 import ./voyage
 
@@ -22,7 +22,7 @@ view Page() {
     class={if voyage.course is :leg(leg, _) { "light at-{leg.name}" } else { "light at-flood" }}
     on.keydown={keys.press(event)}
     on.keyup={keys.release(event)}
-    on.touchend={touch.note_zoom()}
+    on.touchend={pinch.note_zoom()}
   >
     <Scene
       trip={boat.trip}

@@ -7,8 +7,8 @@ import ../rules/message { Delivery, Message }
 import ../rules/phrases { beats_of }
 import ../rules/trip { Trip }
 import ../wording { village_of }
+import ./buttons { TapButton }
 import ./notation { Beats, FaintBeats }
-import ./touch { TapButton }
 
 const earshot = 40 * meter
 const lingering_ticks = 4000 / tick_ms

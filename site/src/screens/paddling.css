@@ -15,6 +15,8 @@
    those are allowed only to leave a zoom, or to scroll a pause whose text is too large to fit. */
 .paddling:not(.zoomed), .paddling:not(.zoomed) :global(dialog)::backdrop { touch-action: none; }
 
+/* The pause fits the two smallest screens, which are 320 by 460 upright and 568 by 280 sideways.
+   They're given in ems of 16 pixels, so that larger text needs a larger screen. */
 @media (min-width: 20em) and (min-height: 28.75em), (min-width: 35.5em) and (min-height: 17.5em) {
   .paddling:not(.zoomed) :global(dialog) { touch-action: none; }
 }

@@ -3,6 +3,7 @@ import ../logbook
 import ../recital
 import ../rules/phrases { Beat, Phrase, decode, encode }
 import ../wording { spoken }
+import ./buttons { PressButton }
 import ./notation { Beats }
 
 const quiz_messages: List<List<Phrase>> = [
@@ -53,18 +54,16 @@ view Drums() {
   </section>
 }
 
-// A drum sounds as it's struck. A click with no count comes from the keyboard.
 view Drum(beat: Beat, shortcut: Str) {
-  <button
+  <PressButton
     class="plain drum drum-{beat.name}"
     aria-label="{beat.name} drum"
-    on.pointerdown={if event.button == 0 { recital.tap(beat) }}
-    on.click={if event.click_count == 0 { recital.tap(beat) }}
+    on.press={recital.tap(beat)}
   >
     {beat.name}
     <small>{shortcut}</small>
     if recital.tapped.last() == beat { <i key={recital.tapped.size}></i> }
-  </button>
+  </PressButton>
 }
 
 view Quiz(messages: List<List<Phrase>>) {
