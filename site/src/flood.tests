@@ -2,7 +2,7 @@
 import test_tabs { becomes_true, css, open_tab, wait }
 import ./helpers {
   SilentSpeaker, afloat, meters_left, bump_once, drumming_heard, first_jetty, flood_card, jetty_of,
-  open_flood, open_kept_run, paddle_reach, second_jetty, wait_for_map,
+  open_flood, open_kept_run, paddle_reach, pressed, second_jetty, wait_for_map,
 }
 import ./map/chart { midstream }
 import ./sound/speaker { Speaker }
@@ -188,7 +188,7 @@ test "a pot that's lost in one tab is lost in the others, at the jetty, paused o
   expect first.texts(css(".progress p")) == ["366 m to go · 3 pots · 2:01 left"]
 
   under_way.click("Push off")
-  expect under_way.count(css(".control[aria-pressed=true]")) == 0
+  expect pressed(under_way) == []
   expect flood_card(open_tab("/"))[1] == "Continue flood 7, reach 2, with 3 pots"
 }
 

@@ -18,6 +18,9 @@ pub fn meters_left(tab: BrowserTab) -> Int {
   tab.texts(css(".progress p"))[0].cut(' ').0.to_int() else panic("no distance is shown")
 }
 
+// The labels of the paces' buttons that are lit.
+pub fn pressed(tab: BrowserTab) -> List<Text> { tab.texts(css(".control[aria-pressed=true]")) }
+
 pub data SilentSpeaker {}
 
 pub SilentSpeaker is Speaker {
@@ -98,12 +101,16 @@ pub fn on_phone() -> BrowserTab {
   tab
 }
 
-// Opens flood 7 with a kept run, which has landed with each of these pots, in two minutes each.
-pub fn open_kept_run(landed_with: [Int], pots: Int) -> BrowserTab {
+// Saves a run of flood 7, which has landed with each of these pots, in two minutes each.
+pub fn store_kept_run(tab: BrowserTab, landed_with: [Int], pots: Int) {
   landings = landed_with.map(it => `{"seconds":120,"pots":` + "{it}}").join(",")
   run = `{"flood":7,"has_met_crest":false,"pots":` + "{pots}" + `,"landings":[` + landings + "]}"
-  tab = open_tab("/")
   tab.store(:local, "flood", `{"kept":` + run + "}")
+}
+
+pub fn open_kept_run(landed_with: [Int], pots: Int) -> BrowserTab {
+  tab = open_tab("/")
+  store_kept_run(tab, landed_with, pots)
   tab.visit("/?flood=7")
   tab.set_frame_rate(4)
   tab

@@ -1,6 +1,6 @@
 import random
 import test_tabs { BrowserTab, becomes_true, css, open_tab, wait }
-import ../helpers { SilentSpeaker, afloat, meters_left, open_kept_run }
+import ../helpers { SilentSpeaker, afloat, meters_left, open_kept_run, pressed }
 import ../sound/speaker { Speaker }
 
 with test_tabs, Speaker = SilentSpeaker {}
@@ -13,8 +13,6 @@ fn ground_covered(tab: BrowserTab) -> Int {
   before - meters_left(tab)
 }
 
-fn pressed(tab: BrowserTab) -> List<Text> { tab.texts(css(".control[aria-pressed=true]")) }
-
 test "the header counts down the distance and the pots" {
   tab = afloat()
   expect tab.texts(css(".progress p")) == ["240 m to go · 5 pots · 0:00"]
@@ -23,19 +21,25 @@ test "the header counts down the distance and the pots" {
   expect tab.is_visible("Crunch. You hit a rock.")
 }
 
-test "one stroke to the right finds the first gap, however it's made" {
-  tab = afloat()
-  match each(0..5) {
-    0 => tab.press("right")
-    1 => tab.press("d")
-    2 => tab.click("Right")
-    3 => tab.press_in("Right", "enter")
-    else => {
-      tab.key_down("right")
-      tab.key_repeat("right")
+type Stroke = arrow | letter | click | enter | repeating_arrow
+
+fn stroke(tab: BrowserTab, way: Stroke, button: Str, letter: Str) {
+  arrow = button.lower_ascii()
+  match way {
+    :arrow => tab.press(arrow)
+    :letter => tab.press(letter)
+    :click => tab.click(button)
+    :enter => tab.press_in(button, "enter")
+    :repeating_arrow => {
+      tab.key_down(arrow)
+      tab.key_repeat(arrow)
     }
   }
+}
 
+test "one stroke to the right finds the first gap, however it's made" {
+  tab = afloat()
+  stroke(tab, each(Stroke.all), "Right", "d")
   wait(15s)
   expect tab.count(css(".scene .pot")) == 5
 }
@@ -50,12 +54,7 @@ test "a stroke into the bank goes nowhere" {
 
 test "each way of going left is one stroke to the left" {
   tab = afloat()
-  match each(0..3) {
-    0 => tab.press("a")
-    1 => tab.click("Left")
-    else => tab.press_in("Left", "enter")
-  }
-
+  stroke(tab, each(Stroke.letter, :click, :enter), "Left", "a")
   tab.press("left")
   expect not tab.is_visible("There are only reeds that way.")
   tab.press("left")
@@ -130,6 +129,32 @@ test "a key that's pressed after Wait is held takes over, until it's let go" {
   expect pressed(tab) == ["Wait"] and ground_covered(tab) <= 1
 }
 
+type Hold = key(Text) | space | mouse | finger
+
+fn hold(tab: BrowserTab, way: Hold, button: Str) {
+  match way {
+    :key(key) => tab.key_down(key)
+    :space => {
+      tab.focus(button)
+      tab.key_down("space")
+    }
+    :mouse => {
+      tab.hover(button)
+      tab.pointer_down()
+    }
+    :finger => tab.finger_down(button, 30.0, 30.0)
+  }
+}
+
+fn let_go(tab: BrowserTab, way: Hold) {
+  match way {
+    :key(key) => tab.key_up(key)
+    :space => tab.key_up("space")
+    :mouse => tab.pointer_up()
+    :finger => tab.finger_up()
+  }
+}
+
 // A key that goes down in the pause is first heard of by its repeat.
 test "no key's repeat outranks a later hold, of any kind, even if the key went down in the pause" {
   set_time_limit(120s)
@@ -138,29 +163,16 @@ test "no key's repeat outranks a later hold, of any kind, even if the key went d
     ("s", "Wait", "Hurry", "up"),
     ("space", "Hurry", "Wait", "down"),
   )
-  way = each("key", "mouse", "finger")
+  way = each(Hold.key(other_key), :mouse, :finger)
   tab = afloat()
   tab.focus(own)
   is_paused = key != "space" and each(false, true)
   if is_paused { tab.press("p") }
   tab.key_down(key)
   if is_paused { tab.click("Paddle on") }
-  match way {
-    "key" => tab.key_down(other_key)
-    "mouse" => {
-      tab.hover(other)
-      tab.pointer_down()
-    }
-    else => tab.finger_down(other, 30.0, 30.0)
-  }
-
+  hold(tab, way, other)
   repeat_for(tab, key, 2, other)
-  match way {
-    "key" => tab.key_up(other_key)
-    "mouse" => tab.pointer_up()
-    else => tab.finger_up()
-  }
-
+  let_go(tab, way)
   expect pressed(tab) == [own]
   tab.key_up(key)
   expect pressed(tab) == []
@@ -186,27 +198,11 @@ test "a hold or a pause switches a pace off" {
 test "letting go of Wait switches nothing on, however it was held and for however long" {
   tab = afloat()
   tab.press_in("Hurry", "enter")
-  way = each(0..3)
-  match way {
-    0 => {
-      tab.focus("Wait")
-      tab.key_down("space")
-    }
-    1 => {
-      tab.hover("Wait")
-      tab.pointer_down()
-    }
-    else => tab.finger_down("Wait", 30.0, 30.0)
-  }
-
+  way = each(Hold.space, :mouse, :finger)
+  hold(tab, way, "Wait")
   wait(each(0s, 2s))
   expect pressed(tab) == ["Wait"]
-  match way {
-    0 => tab.key_up("space")
-    1 => tab.pointer_up()
-    else => tab.finger_up()
-  }
-
+  let_go(tab, way)
   expect pressed(tab) == []
   tab.press_in("Wait", "enter")
   expect pressed(tab) == ["Wait"]
@@ -236,34 +232,42 @@ test "an Enter that's held down switches once, and not at all if it began in the
   expect tab.is_focused("Hurry") and pressed(tab) == []
 }
 
+type Step = hold_or_let_go | let_go | click | pause
+
+// The steps that a random mix draws from. A pause is the rarest, since it ends every hold.
+const steps: List<Step> = [
+  :hold_or_let_go, :hold_or_let_go, :hold_or_let_go, :let_go, :let_go, :let_go, :click, :click,
+  :click, :pause,
+]
+
 // `down` has what's physically down, and `holds` those of them that count, with their buttons.
 test "in any mix of keys, the mouse, clicks and pauses, what's pressed is what was asked for" {
   set_time_limit(180s)
   tab = afloat()
   tab.set_frame_rate(4)
   var rng = random.new(0)
-  var down = List<Text>(), holds = List<(Text, Text)>(), switched: Text? = none
+  var down = List<Hold>(), holds = List<(Hold, Text)>(), switched: Text? = none
   for _ in 0..200 {
     button: Text = if rng.chance(0.5) { "Wait" } else { "Hurry" }
-    control: Text = ["space", "mouse", if button == "Wait" { "s" } else { "up" }][rng.below(3)]
-    step = rng.below(10)
-    if step < 6 and down.has(control) {
-      if control == "mouse" { tab.pointer_up() } else { tab.key_up(control) }
+    control = [Hold.space, :mouse, :key(if button == "Wait" { "s" } else { "up" })][rng.below(3)]
+    step = steps[rng.below(steps.size)]
+    if step is :hold_or_let_go | :let_go and down.has(control) {
+      let_go(tab, control)
       down.retain(it => it != control)
       holds.retain(it => it.0 != control)
 
       // A bare click that came at once would be taken for this one's.
       if rng.chance(0.5) { wait(600ms) } else { tab.press_in("Captions", "enter") }
-    } else if step < 3 {
-      if control == "mouse" { tab.hover(button) } else { tab.focus(button) }
-      if control == "mouse" { tab.pointer_down() } else { tab.key_down(control) }
+    } else if step == :hold_or_let_go {
+      if control is :key(_) { tab.focus(button) }
+      hold(tab, control, button)
       down.push(control)
       holds.push((control, button))
       switched = none
-    } else if 6 <= step < 9 {
+    } else if step == :click {
       if rng.chance(0.5) { tab.press_in(button, "enter") } else { tab.fire_event(button, "click") }
       switched = if switched == button { none } else { button }
-    } else if step == 9 {
+    } else if step == :pause {
       for _ in 0..2 { tab.press("p") }
       holds = []
       switched = none
@@ -296,14 +300,17 @@ test "P pauses and resumes, and holding it down counts once" {
   }
 }
 
+type Pausing = key | button | leaving_the_tab
+type Resuming = key | shifted_key_on_a_button | key_after_a_stray_click | escape | button
+
 test "any way of resuming undoes any way of pausing, wherever the focus is" {
   set_time_limit(120s)
   tab = afloat()
   tab.focus(each("Left", "Hurry"))
-  match each(0..3) {
-    0 => tab.press("p")
-    1 => tab.click("Pause")
-    else => {
+  match each(Pausing.all) {
+    :key => tab.press("p")
+    :button => tab.click("Pause")
+    :leaving_the_tab => {
       tab.hide()
       tab.show()
     }
@@ -312,15 +319,15 @@ test "any way of resuming undoes any way of pausing, wherever the focus is" {
   // None of the other keys works meanwhile.
   for key in ["a", "a", "a", "c", "w"] { tab.press(key) }
   expect tab.is_visible("The river waits")
-  match each(0..5) {
-    0 => tab.press("p")
-    1 => tab.press_in("Back to the jetty", "shift+p")
-    2 => {
+  match each(Resuming.all) {
+    :key => tab.press("p")
+    :shifted_key_on_a_button => tab.press_in("Back to the jetty", "shift+p")
+    :key_after_a_stray_click => {
       tab.click(css("dialog h2"))
       tab.press("p")
     }
-    3 => tab.press("escape")
-    else => tab.click("Paddle on")
+    :escape => tab.press("escape")
+    :button => tab.click("Paddle on")
   }
 
   wait(2s)

@@ -1,6 +1,6 @@
 // These play the river on a phone, with more than one finger.
 import test_tabs { BrowserTab, css, wait }
-import ../helpers { SilentSpeaker, drumming_heard, meters_left, on_phone }
+import ../helpers { SilentSpeaker, drumming_heard, meters_left, on_phone, pressed }
 import ../sound/speaker { Speaker }
 
 with test_tabs, Speaker = SilentSpeaker {}
@@ -33,6 +33,8 @@ test "a second finger pauses while Hurry is held, and resumes while a thumb rest
   expect not tab.is_visible("The river waits") and before - meters_left(tab) == 8
 }
 
+type Click = finger | mouse | enter | space
+
 test "a second finger switches captions while Hurry stays held, and so does each other way, once" {
   set_time_limit(120s)
   tab = on_phone()
@@ -44,15 +46,15 @@ test "a second finger switches captions while Hurry stays held, and so does each
   }
 
   tab.finger_up()
-  for way in 0..4 {
+  for n, way in Click.all {
     match way {
-      0 => tab.tap("Captions")
-      1 => tab.click("Captions")
-      2 => tab.press_in("Captions", "enter")
-      else => tab.press_in("Captions", "space")
+      :finger => tab.tap("Captions")
+      :mouse => tab.click("Captions")
+      :enter => tab.press_in("Captions", "enter")
+      :space => tab.press_in("Captions", "space")
     }
 
-    expect has_captions(tab) == (way % 2 == 0)
+    expect has_captions(tab) == (n % 2 == 0)
   }
 }
 
@@ -75,8 +77,6 @@ fn lift(tab: BrowserTab, company: Company) {
   if company == :pinching { tab.finger_up(finger: 3) }
 }
 
-fn pressed(tab: BrowserTab) -> Text { tab.texts(css(".control[aria-pressed=true]")).join("") }
-
 // The canoe starts two strokes from each bank, so this finds how many it has made, from 2 to -2.
 fn strokes_left(tab: BrowserTab) -> Int {
   var strokes = 3
@@ -92,7 +92,8 @@ fn strokes_left(tab: BrowserTab) -> Int {
 fn outcome(tab: BrowserTab) -> Text {
   if tab.count(css(".paddling")) == 0 { return "at the jetty" }
   if tab.is_visible("The river waits") { return "paused" }
-  "{strokes_left(tab)} left" + (if has_captions(tab) { ", captions" } else { "" }) + pressed(tab)
+  captions = if has_captions(tab) { ", captions" } else { "" }
+  "{strokes_left(tab)} left{captions}" + pressed(tab).join("")
 }
 
 const river_buttons: List<(Text, Text)> = [
@@ -110,9 +111,9 @@ test "every button of the river acts once for a tap, whatever the other fingers 
     put_down(tab, company, css(".reminder"))
     tab.finger_down(button, 25.0, 25.0, finger: 2)
     if company == :leaving_first { lift(tab, company) }
-    if button is "Wait" | "Hurry" { expect pressed(tab) == button }
+    if button is "Wait" | "Hurry" { expect pressed(tab) == [button] }
     tab.finger_up(finger: 2)
-    expect pressed(tab) == if company == :hurrying and button != "Pause" { "Hurry" } else { "" }
+    expect pressed(tab) == if company == :hurrying and button != "Pause" { ["Hurry"] } else { [] }
     if company != :leaving_first { lift(tab, company) }
     expect outcome(tab) == wanted
 

@@ -1,6 +1,7 @@
 import test_tabs { BrowserTab, css, role, wait }
 import ../helpers {
   SilentSpeaker, afloat, bump_once, on_phone, open_flood, open_kept_run, paddle_reach,
+  store_kept_run,
 }
 import ../sound/speaker { Speaker }
 
@@ -68,7 +69,7 @@ test "a refused save is told at a leg's landing, a reach's, and the end of a run
 test "the pause has room for all that it can say, on the smallest phones" {
   set_time_limit(120s)
   tab = on_phone()
-  tab.store(:local, "flood", `{"kept":{"flood":7,"has_met_crest":false,"pots":1,"landings":[]}}`)
+  store_kept_run(tab, [], 1)
   tab.set_storage_full(true)
   bump_once(tab)
   tab.press("p")
