@@ -2,18 +2,20 @@
 // Looks at the built page's pixels with forced colors, as a high-contrast theme gives.
 import assert from "node:assert/strict";
 import { test } from "node:test";
+import { addPixelReading } from "./contrast/pixels.mjs";
 import { play } from "./studio/studio.mjs";
 
 const themes = ["dark", "light"];
 const phrases = ["HLH", "LL", "HH", "LHL", "HLLH", "LHHH", "LHHL", "HLLL"];
 
 async function assertSeen(river, scene, wanted) {
-  assert.deepEqual(await play(scene, themes, { river, isStyled: true }), themes.map(() => wanted));
+  const seen = await play(scene, themes, { river, isStyled: true, prepare: addPixelReading });
+  assert.deepEqual(seen, themes.map(() => wanted));
 }
 
 test("a jetty shows the beats of all eight phrases, and those that are tapped out", async () => {
   await assertSeen("flood=7", async (player, theme) => {
-    delete window.AudioContext;
+    player.removeWebAudio();
     await player.forceColors(theme);
     await player.find("Push off");
     await player.resize(1280, 800);
@@ -24,7 +26,7 @@ test("a jetty shows the beats of all eight phrases, and those that are tapped ou
 
 test("the ear test shows its beats", async () => {
   await assertSeen("leg=dawn&river=0", async (player, theme) => {
-    delete window.AudioContext;
+    player.removeWebAudio();
     await player.forceColors(theme);
     await player.click("Captions");
     await player.resize(1280, 800);
@@ -38,7 +40,7 @@ test("the ear test shows its beats", async () => {
 for (const river of ["flood=7", "leg=night&river=0"]) {
   test(`on ${river}, the reminder's and the captions' beats stand out from the fog`, async () => {
     await assertSeen(river, async (player, theme) => {
-      delete window.AudioContext;
+      player.removeWebAudio();
       await player.forceColors(theme);
       await player.click("Captions");
       await player.resize(1280, 800);
@@ -64,7 +66,7 @@ test("a landing shows the chosen message's beats and row, and its key matches it
 });
 
 async function lookAtLanding(player, theme) {
-  delete window.AudioContext;
+  player.removeWebAudio();
   await player.forceColors(theme);
   await player.pushOff();
   await player.resize(1280, 800);

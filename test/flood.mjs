@@ -19,7 +19,7 @@ test("waiting all the way down the longest reach meets one crest, and ends the r
 });
 
 async function creepToTheEnd(player) {
-  delete window.AudioContext;
+  player.removeWebAudio();
   const landings = Array(4).fill({ pots: 5, seconds: 120 });
   const kept = { flood: 67, pots: 5, landings, has_met_crest: false };
   localStorage.setItem("flood", JSON.stringify({ kept }));

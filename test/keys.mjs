@@ -178,7 +178,7 @@ async function assertEffects(cases) {
 
 // Says all that each press does, at the jetty and then on the river, with the focus on Wait.
 async function tryEachKey(player, presses) {
-  delete window.AudioContext;
+  player.removeWebAudio();
   const drumming = () => document.querySelector(".heard .beats")?.ariaLabel ?? "";
   const captions = () => document.querySelector("[aria-label=Captions]").ariaPressed;
 

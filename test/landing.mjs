@@ -11,7 +11,7 @@ test("in a long table, any chosen row comes into view, and the page stays still"
 });
 
 async function chooseFarAndNear(player) {
-  delete window.AudioContext;
+  player.removeWebAudio();
   await player.pushOff();
   await player.click("Wait");
   while (!document.querySelector(".map")) await player.wait(5000);

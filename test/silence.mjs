@@ -40,7 +40,7 @@ test("whichever part of Web Audio fails, and whenever, the trip is the same", as
 });
 
 async function paddleInSilence(player, { audio, hasCaptions }) {
-  if (audio === "is missing") delete window.AudioContext;
+  if (audio === "is missing") player.removeWebAudio();
   else window.AudioContext = function () { throw new DOMException("no", "NotSupportedError"); };
 
   for (const drum of ["high", "low", "high"]) await player.click(drum);

@@ -20,7 +20,7 @@ for (const river of ["flood=7", "leg=dusk&river=3"]) {
 }
 
 async function paddleAndLook(player, { storage, sizes }) {
-  delete window.AudioContext;
+  player.removeWebAudio();
   const refuse = name => () => { throw new DOMException("refused", name); };
   if (storage === "full") Storage.prototype.setItem = refuse("QuotaExceededError");
   if (storage === "blocked") {

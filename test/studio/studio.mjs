@@ -13,9 +13,11 @@ const timeLimitMs = 180_000;
 // A scene is a function of the player and one case. It's sent to the browser as text, so it can use
 // nothing from the file that it's written in. Each case gets a freshly loaded page, and gives back
 // what the scene returned, as JSON or as the bytes of a Blob. The page is slower to draw with its
-// styles, so it has them only if it's `isStyled`.
-export async function play(scene, cases, { river = "leg=dawn&river=0", isStyled = false } = {}) {
-  const show = { scene, cases, river, isStyled, results: [], ...Promise.withResolvers() };
+// styles, so it has them only if it's `isStyled`. `prepare` is sent as text too, and can add to the
+// player before each scene.
+export async function play(scene, cases, options = {}) {
+  const { river = "leg=dawn&river=0", isStyled = false, prepare = () => {} } = options;
+  const show = { scene, cases, river, isStyled, prepare, results: [], ...Promise.withResolvers() };
   const server = createServer((request, response) => serve(request, response, show));
   await once(server.listen(0, "127.0.0.1"), "listening");
 
@@ -59,9 +61,10 @@ async function serve(request, response, show) {
   }
 }
 
-function scriptFor({ scene, cases, river, results }) {
+function scriptFor({ scene, cases, river, prepare, results }) {
   const isLast = results.length === cases.length - 1;
   return `${readFileSync(join(import.meta.dirname, "player.js"))}
+    (${prepare})(player);
     (${scene})(player, ${JSON.stringify(cases[results.length])}).then(async result => {
       const [path, body] =
         result instanceof Blob ? ["/bytes", result] : ["/json", JSON.stringify(result)];
