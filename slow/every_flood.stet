@@ -3,7 +3,7 @@
 //     stet build slow/every_flood.stet && tmp/every_flood
 import parallel
 import /site/src/rules/flood { flood_count, reach_count }
-import /site/src/rules/trials { all_passages, fault_of, is_fair, slowest_reaction_ticks }
+import /site/src/testing/trials { all_passages, fault_of, is_fair, slowest_reaction_ticks }
 
 fn main() -> u8 {
   faults = unfair_passages() + faulty_reaches()

@@ -1,6 +1,6 @@
 // These paddle whole legs, to check that the drums are enough to get through, and are needed.
+import ../testing/paddlers { paddle_carefully, paddle_literally }
 import ./legs { Leg }
-import ./paddlers { paddle_carefully, paddle_literally }
 import ./river { River }
 import ./trip { Trip }
 

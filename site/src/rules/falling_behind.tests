@@ -1,9 +1,9 @@
 // These paddle slowly enough for the drums to say "hurry".
 import random
+import ../testing/paddlers { paddle_as_advised, paddle_carefully }
 import ./canoe { Pace, tick_ms }
 import ./flood { river_of }
 import ./message { Verdict }
-import ./paddlers { Careful, paddle_carefully }
 import ./phrases { Beat, Phrase }
 import ./river { River, Side }
 import ./run { Run }
@@ -103,24 +103,6 @@ test "on a leg, nobody is ever behind" {
 fn after_a_long_wait(flood: Int, reach: Int) -> Trip {
   var trip = Trip(river_of(flood, reach), has_crest: true)
   _ = hold(edit trip, :wait, 40_000)
-  trip
-}
-
-// This is the careful paddler, taking the jetty's advice: she stops obeying a "hurry" by itself
-// once she has reacted to the next call.
-fn paddle_as_advised(take trip: Trip, reaction_ticks: Int) -> Trip {
-  var paddler = Careful { reaction_ticks }
-  while not trip.has_landed() {
-    paddler.tick(edit trip)
-    latest = trip.gossip.delivered.get(paddler.messages_heeded - 1) else continue
-    next = trip.gossip.delivered.get(paddler.messages_heeded)?.message
-      else trip.gossip.in_the_air
-      else continue
-    if latest.message.words() == [:hurry] and trip.ticks >= next.seen_at_tick + reaction_ticks {
-      paddler.pace = :drift
-    }
-  }
-
   trip
 }
 

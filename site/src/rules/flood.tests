@@ -1,8 +1,8 @@
+import ../testing/paddlers { paddle_literally }
+import ../testing/trials { fault_of }
 import ./hazards { Hazard, Position, meter }
 import ./lookout { look }
-import ./paddlers { paddle_literally }
 import ./river { Current }
-import ./trials { fault_of }
 import ./trip { Trip }
 
 test parse_flood {

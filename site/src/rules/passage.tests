@@ -1,4 +1,4 @@
-import ./trials { all_passages, is_fair, slowest_reaction_ticks }
+import ../testing/trials { all_passages, is_fair, slowest_reaction_ticks }
 
 test "the careful paddler gets through every passage, at once or at her slowest" {
   set_time_limit(120s)

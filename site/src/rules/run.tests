@@ -1,5 +1,5 @@
+import ../testing/paddlers { paddle_carefully }
 import ./hazards { Hazard, meter }
-import ./paddlers { paddle_carefully }
 import ./river { River }
 
 test "the careful paddler reaches the sea with five pots, on floods 0 to 49 and 99999" {

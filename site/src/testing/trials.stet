@@ -1,12 +1,12 @@
 // What the paddlers have to show of the flood. The tests try some of it, and slow/ tries it all.
-import ./canoe { Pace, tick_ms }
-import ./flood { Flood, Reach, river_of }
-import ./hazards { Lane, lanes, meter, middle_lane }
-import ./legs { Stretch }
+import ../rules/canoe { Pace, tick_ms }
+import ../rules/flood { Flood, Reach, river_of }
+import ../rules/hazards { Lane, lanes, meter, middle_lane }
+import ../rules/legs { Stretch }
+import ../rules/passage { Obstacle, Spacing, Survey, obstacles, spacings }
+import ../rules/river { River }
+import ../rules/trip { Trip }
 import ./paddlers { Careful, paddle_carefully, paddle_literally }
-import ./passage { Obstacle, Spacing, Survey, obstacles, spacings }
-import ./river { River }
-import ./trip { Trip }
 
 pub const slowest_reaction_ticks = 1500 / tick_ms
 
@@ -21,6 +21,7 @@ pub type Fault =
   | no_animal
   | too_little_time
   | careful_hit
+  | careful_slow
   | careful_hurried
   | no_two_strokes
   | too_easy
@@ -38,7 +39,8 @@ pub fn fault_of(flood: Flood, reach: Reach) -> Fault? {
   if most_ticks * tick_ms > 1000 * river.seconds_allowed() { return :too_little_time }
 
   careful = paddle_carefully(Trip(river, has_crest: true), 1000 / tick_ms)
-  if careful.mishaps != [] or careful.ticks > most_ticks { return :careful_hit }
+  if careful.mishaps != [] { return :careful_hit }
+  if careful.ticks > most_ticks { return :careful_slow }
   heard = careful.gossip.delivered.map(news => news.message.words())
   if heard.has([:hurry]) { return :careful_hurried }
   if not heard.has([:rock, :left, :left]) and not heard.has([:rock, :right, :right]) {

@@ -1,8 +1,8 @@
-// The two simulated paddlers who measure a river. The page doesn't use them.
-import ./canoe { Pace }
-import ./hazards { middle_lane }
-import ./phrases { Phrase }
-import ./trip { Trip }
+// The simulated paddlers who measure a river. The page doesn't use them.
+import ../rules/canoe { Pace }
+import ../rules/hazards { middle_lane }
+import ../rules/phrases { Phrase }
+import ../rules/trip { Trip }
 
 // She knows only what a player can: the words that reach her, how far she has moved sideways since
 // the lookout's call, and whether a current has just moved her.
@@ -33,6 +33,24 @@ pub fn Careful.tick(edit self, edit trip: Trip) {
 pub fn paddle_carefully(take trip: Trip, reaction_ticks: Int) -> Trip {
   var paddler = Careful { reaction_ticks }
   while not trip.has_landed() { paddler.tick(edit trip) }
+  trip
+}
+
+// This is the careful paddler, taking the jetty's advice: she stops obeying a "hurry" by itself
+// once she has reacted to the next call.
+pub fn paddle_as_advised(take trip: Trip, reaction_ticks: Int) -> Trip {
+  var paddler = Careful { reaction_ticks }
+  while not trip.has_landed() {
+    paddler.tick(edit trip)
+    latest = trip.gossip.delivered.get(paddler.messages_heeded - 1) else continue
+    next = trip.gossip.delivered.get(paddler.messages_heeded)?.message
+      else trip.gossip.in_the_air
+      else continue
+    if latest.message.words() == [:hurry] and trip.ticks >= next.seen_at_tick + reaction_ticks {
+      paddler.pace = :drift
+    }
+  }
+
   trip
 }
 
