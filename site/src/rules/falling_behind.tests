@@ -1,19 +1,13 @@
 // These paddle slowly enough for the drums to say "hurry".
-import random
-import ../testing/paddlers { paddle_as_advised, paddle_carefully }
-import ./canoe { Pace, tick_ms }
+import ../testing/paddlers { Wild, paddle_as_advised, paddle_carefully }
+import ../testing/trips { paddle_until }
+import ./canoe { tick_ms }
 import ./flood { river_of }
 import ./message { Verdict }
 import ./phrases { Beat, Phrase }
-import ./river { River, Side }
+import ./river { River }
 import ./run { Run }
-import ./trip { Event, Trip }
-
-fn hold(edit trip: Trip, pace: Pace, until_ms: Int) -> List<Event> {
-  var events = List<Event>()
-  while trip.ticks * tick_ms < until_ms { events.append(trip.tick(pace)) }
-  events
-}
+import ./trip { Trip }
 
 // The time of each message's call, in milliseconds, and its words.
 fn heard(trip: Trip) -> List<(Int, List<Phrase>)> {
@@ -27,15 +21,15 @@ fn verdicts(trip: Trip) -> List<Verdict> {
 // On flood 7's first reach, the left bank is clear of the first reef.
 fn by_left_bank() -> Trip {
   var trip = Run(7).trip()
-  _ = hold(edit trip, :wait, 2000)
+  _ = paddle_until(edit trip, 2s, :wait)
   for _ in 0..2 { _ = trip.stroke(:left) }
   trip
 }
 
 test "a canoe that falls behind is told to hurry once, with one call, from drum to drum" {
   var trip = Run(7).trip()
-  _ = hold(edit trip, :wait, 21_000)
-  events = hold(edit trip, :wait, 60_000)
+  _ = paddle_until(edit trip, 21s, :wait)
+  events = paddle_until(edit trip, 60s, :wait)
   expect heard(trip) == [(400, [:clear]), (21_680, [:hurry])] and trip.gossip.in_the_air is none
   news = trip.gossip.delivered[1]
   expect news.message.seen.position.along == 8660 and news.heard_at_tick * tick_ms == 23_280
@@ -49,9 +43,9 @@ test "a canoe that falls behind is told to hurry once, with one call, from drum 
 
 test "clear follows once she has caught up, and hurry once she's behind again" {
   var trip = by_left_bank()
-  _ = hold(edit trip, :wait, 24_000)
-  _ = hold(edit trip, :hurry, 32_000)
-  _ = hold(edit trip, :wait, 60_000)
+  _ = paddle_until(edit trip, 24s, :wait)
+  _ = paddle_until(edit trip, 32s, :hurry)
+  _ = paddle_until(edit trip, 60s, :wait)
   expect heard(trip)
     == [(400, [:clear]), (21_680, [:hurry]), (28_840, [:clear]), (35_220, [:hurry])]
   expect verdicts(trip) == List.filled(4, Verdict.good)
@@ -59,19 +53,19 @@ test "clear follows once she has caught up, and hurry once she's behind again" {
 
 test "clear comes with the crest, and nobody says hurry on another attempt at that reach" {
   var trip = by_left_bank()
-  _ = hold(edit trip, :wait, 140_000)
+  _ = paddle_until(edit trip, 140s, :wait)
   expect heard(trip) == [(400, [:clear]), (21_680, [:hurry]), (117_000, [:clear])]
   expect trip.pots() == 4
 
   var again = Run(7).after(trip).trip()
-  _ = hold(edit again, :wait, 60_000)
+  _ = paddle_until(edit again, 60s, :wait)
   expect heard(again) == [(400, [:clear])]
 }
 
 test "a hurry that arrives after she has caught up is stale, and the drums rest as after clear" {
   var trip = Run(7).trip()
-  _ = hold(edit trip, :wait, 21_400)
-  _ = hold(edit trip, :hurry, 26_000)
+  _ = paddle_until(edit trip, 21.4s, :wait)
+  _ = paddle_until(edit trip, 26s, :hurry)
   expect heard(trip).map(it => it.1) == [[:clear], [:hurry], [:clear]]
   expect verdicts(trip) == [:good, :stale, :good]
   expect heard(trip)[2].0 == trip.gossip.delivered[1].heard_at_tick * tick_ms + 400
@@ -79,30 +73,30 @@ test "a hurry that arrives after she has caught up is stale, and the drums rest 
 
 test "a clear that arrives after she has fallen behind again is stale" {
   var trip = Run(7).trip()
-  _ = hold(edit trip, :wait, 21_680)
-  _ = hold(edit trip, :hurry, 23_100)
-  _ = hold(edit trip, :wait, 40_000)
+  _ = paddle_until(edit trip, 21.68s, :wait)
+  _ = paddle_until(edit trip, 23.1s, :hurry)
+  _ = paddle_until(edit trip, 40s, :wait)
   expect heard(trip).map(it => it.1) == [[:clear], [:hurry], [:clear], [:hurry]]
   expect verdicts(trip) == [:good, :stale, :stale, :good]
 }
 
 test "a rock in her path outranks the crest, and hurry is said again once she has steered clear" {
   var trip = Run(7).trip()
-  _ = hold(edit trip, :wait, 100_000)
+  _ = paddle_until(edit trip, 100s, :wait)
   for _ in 0..2 { _ = trip.stroke(:left) }
-  _ = hold(edit trip, :wait, 116_000)
+  _ = paddle_until(edit trip, 116s, :wait)
   expect heard(trip).map(it => it.1[0]) == [:clear, :hurry, :rock, :rock, :hurry]
 }
 
 test "on a leg, nobody is ever behind" {
   var trip = Trip(River(:dawn, 0))
-  _ = hold(edit trip, :wait, 30_000)
+  _ = paddle_until(edit trip, 30s, :wait)
   expect heard(trip) == [(400, [:clear])]
 }
 
 fn after_a_long_wait(flood: Int, reach: Int) -> Trip {
   var trip = Trip(river_of(flood, reach), has_crest: true)
-  _ = hold(edit trip, :wait, 40_000)
+  _ = paddle_until(edit trip, 40s, :wait)
   trip
 }
 
@@ -171,17 +165,13 @@ test "however wildly it's paddled, hurry is for a canoe that's behind, and nothi
   set_time_limit(120s)
   var hurries = List<Verdict>(), never_behind = 0
   for seed in 0..100 {
-    var rng = random.new(seed), pace = Pace.drift, has_been_behind = false
+    var paddler = Wild(seed), has_been_behind = false
     river = river_of(seed, seed % 5 + 1)
     var trip = Trip(river, has_crest: true), crestless = Trip(river)
     var wants_hurry_at_tick: List<Bool> = [false]
     while not trip.has_landed() {
-      if rng.chance(0.01) {
-        side = Side.all[rng.below(2)]
-        expect trip.stroke(side) == crestless.stroke(side)
-      }
-
-      if rng.chance(0.005) { pace = Pace.all[rng.below(3)] }
+      (stroke, pace) = paddler.next_move()
+      if stroke is some(side) { expect trip.stroke(side) == crestless.stroke(side) }
       (events, crestless_events) = (trip.tick(pace), crestless.tick(pace))
       if is_plainly_behind(trip) { has_been_behind = true }
       expect has_been_behind or events == crestless_events

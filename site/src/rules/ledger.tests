@@ -1,21 +1,9 @@
-import ./hazards { Hazard, meter }
-import ./river { River }
-
-// A trip of 10 meters that has drifted into that many hippos.
-fn trip_with(bumps: Int, run: Run, has_landed: Bool) -> Trip {
-  hazards = List.filled_by(bumps, n => Hazard { along: (n + 1) * meter, danger: :hippo })
-  var trip = Trip(River { length: 10 * meter, sight: 0, hazards }, pots: run.pots)
-  while (if has_landed { not trip.has_landed() } else { trip.mishaps.size < bumps }) {
-    _ = trip.tick(:drift)
-  }
-
-  trip
-}
+import ../testing/trips { drifted_into_hippos }
 
 fn paddle(edit ledger: Ledger, flood: Flood, bumps: Int, has_landed: Bool = true) {
   run = ledger.run_on(flood)
   expect ledger.push_off(run)
-  expect ledger.record(run, trip_with(bumps, run, has_landed))
+  expect ledger.record(run, drifted_into_hippos(bumps, 10, run.pots, has_landed: has_landed))
 }
 
 test "a run is kept until it ends, and only an ended one can be the best" {
@@ -63,7 +51,8 @@ test "however three tabs take turns, every bump that's accepted costs a pot for 
       :open => seen[Int(tab)] = ledger.run_on(7)
       :push_off => _ = ledger.push_off(run)
       :bump | :land => {
-        trip = trip_with(if move == :bump { 1 } else { 0 }, run, move == :land)
+        bumps = if move == :bump { 1 } else { 0 }
+        trip = drifted_into_hippos(bumps, 10, run.pots, has_landed: move == :land)
         if not ledger.record(run, trip) { continue }
         if move == :bump { pots -= 1 } else { reaches += 1 }
         seen[Int(tab)] = run.after(trip)

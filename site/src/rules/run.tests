@@ -1,6 +1,5 @@
 import ../testing/paddlers { paddle_carefully }
-import ./hazards { Hazard, meter }
-import ./river { River }
+import ../testing/trips { drifted_into_hippos, paddle_for }
 
 test "the careful paddler reaches the sea with five pots, on floods 0 to 49 and 99999" {
   set_time_limit(180s)
@@ -15,18 +14,10 @@ test "the careful paddler reaches the sea with five pots, on floods 0 to 49 and 
   }
 }
 
-// A trip of 100 meters that has drifted into that many hippos. It takes 25.4 seconds with none, and
-// 1.4 more for each.
-fn landed_after(bumps: Int, pots: Pots) -> Trip {
-  hazards = List.filled_by(bumps, n => Hazard { along: (n + 1) * 10 * meter, danger: :hippo })
-  var trip = Trip(River { length: 100 * meter, sight: 0, hazards }, pots: pots)
-  while not trip.has_landed() { _ = trip.tick(:drift) }
-  trip
-}
-
+// Each reach is 100 meters, and takes 25.4 seconds with no bump, and 1.4 more for each.
 fn run_with(bumps_by_reach: [Int]) -> Run {
   var run = Run(7)
-  for bumps in bumps_by_reach { run = run.after(landed_after(bumps, run.pots)) }
+  for bumps in bumps_by_reach { run = run.after(drifted_into_hippos(bumps, 100, run.pots)) }
   run
 }
 
@@ -51,21 +42,20 @@ test "the sea takes a pot at the fifth landing" {
   expect dry.has_ended() and not dry.has_reached_sea() and dry.outcome().reaches == 4
 }
 
-fn creep(take trip: Trip, seconds: Int) -> Trip {
-  for _ in 0..50 * seconds { _ = trip.tick(:wait) }
-  trip
-}
-
 test "the crest takes one pot a reach, even from a paddler who turns back" {
   var run = Run(7)
   for _ in 0..2 {
-    expect run.trip().seconds_left() == 117
-    run = run.after(creep(run.trip(), 120))
+    var trip = run.trip()
+    expect trip.seconds_left() == 117
+    _ = paddle_for(edit trip, 120s, :wait)
+    run = run.after(trip)
     expect run.pots == 4 and run.reach() == 1
   }
 
   run = run.after(paddle_carefully(run.trip(), 0))
-  expect run.after(creep(run.trip(), 140)).pots == 3
+  var second_reach = run.trip()
+  _ = paddle_for(edit second_reach, 140s, :wait)
+  expect run.after(second_reach).pots == 3
 }
 
 test "runs rank by reaches, then by pots, and then by time" {

@@ -1,4 +1,5 @@
-import random
+import ../testing/paddlers { Wild }
+import ../testing/trips { paddle_for }
 import ./flood { river_of }
 import ./hazards { meter }
 import ./legs { Leg }
@@ -11,22 +12,16 @@ fn trip_past(dangers: [Danger]) -> Trip {
   Trip(River { length: 60 * meter, sight: 20 * meter, hazards })
 }
 
-fn paddle_for(edit trip: Trip, seconds: Int, pace: Pace) -> List<Event> {
-  var events = List<Event>()
-  for _ in 0..seconds * 50 { events.append(trip.tick(pace)) }
-  events
-}
-
 test "a canoe drifts at four meters a second, and the clock stops at the landing" {
   var trip = trip_past([])
-  expect paddle_for(edit trip, 60, :drift) == []
+  expect paddle_for(edit trip, 60s, :drift) == []
   expect trip.has_landed() and trip.seconds() == 15 and trip.pots() == 5
 }
 
 test "drifting takes 67.34 seconds on dawn's river 0, and 103.46 on flood 7's first reach" {
   (river, ms) = each((River(:dawn, 0), 67_340), (river_of(7, 1), 103_460))
   var trip = Trip(river)
-  _ = paddle_for(edit trip, 120, :drift)
+  _ = paddle_for(edit trip, 120s, :drift)
   expect trip.ticks * tick_ms == ms
 }
 
@@ -35,48 +30,48 @@ test "each stroke is one lane, as far as the bank" {
   expect trip.stroke(:left)
   expect trip.stroke(:left)
   expect not trip.stroke(:left)
-  _ = paddle_for(edit trip, 2, :drift)
+  _ = paddle_for(edit trip, 2s, :drift)
   expect trip.canoe.position().lane == 0 and not trip.canoe.is_crossing()
 }
 
 test "a reef breaks one pot, and washes the canoe to its gap" {
   var trip = trip_past([:rock(0), :rock(1), :rock(2), :rock(3)])
-  expect paddle_for(edit trip, 200, each(:wait, :drift, :hurry)) == [:mishap(:rock(2))]
+  expect paddle_for(edit trip, 200s, each(:wait, :drift, :hurry)) == [:mishap(:rock(2))]
   expect trip.pots() == 4 and trip.canoe.position().lane == 4
 }
 
 test "a rock in another lane does no harm" {
   var trip = trip_past([:rock(1), :rock(3)])
-  expect paddle_for(edit trip, 20, :drift) == []
+  expect paddle_for(edit trip, 20s, :drift) == []
 }
 
 test "a crocodile bites only a canoe that isn't hurrying" {
   var slow = trip_past([:crocodile]), fast = trip_past([:crocodile])
-  expect paddle_for(edit slow, 20, :drift) == [:mishap(:crocodile)]
-  expect paddle_for(edit fast, 20, :hurry) == [:crocodile_missed]
+  expect paddle_for(edit slow, 20s, :drift) == [:mishap(:crocodile)]
+  expect paddle_for(edit fast, 20s, :hurry) == [:crocodile_missed]
 }
 
 test "a hippo wades off for a canoe that waits within sight of her" {
   var trip = trip_past([:hippo])
-  expect paddle_for(edit trip, 5, :wait) == []
-  expect paddle_for(edit trip, 4, :drift) == []
-  expect paddle_for(edit trip, 2, :wait) == []
-  expect paddle_for(edit trip, 2, :wait) == [:hippo_left]
-  expect paddle_for(edit trip, 20, :drift) == []
+  expect paddle_for(edit trip, 5s, :wait) == []
+  expect paddle_for(edit trip, 4s, :drift) == []
+  expect paddle_for(edit trip, 2s, :wait) == []
+  expect paddle_for(edit trip, 2s, :wait) == [:hippo_left]
+  expect paddle_for(edit trip, 20s, :drift) == []
 }
 
 test "paddling on starts a hippo's wait over" {
   var trip = trip_past([:hippo])
-  _ = paddle_for(edit trip, 3, :drift)
+  _ = paddle_for(edit trip, 3s, :drift)
   for _ in 0..3 {
-    expect paddle_for(edit trip, 2, :wait) == []
-    expect paddle_for(edit trip, 1, :drift) == []
+    expect paddle_for(edit trip, 2s, :wait) == []
+    expect paddle_for(edit trip, 1s, :drift) == []
   }
 }
 
 test "a hippo can't be outrun" {
   var trip = trip_past([:hippo])
-  expect paddle_for(edit trip, 20, :hurry) == [:mishap(:hippo)]
+  expect paddle_for(edit trip, 20s, :hurry) == [:mishap(:hippo)]
 }
 
 test "news of a hippo who has waded off is stale, even once the canoe is past where she stood" {
@@ -85,7 +80,7 @@ test "news of a hippo who has waded off is stale, even once the canoe is past wh
   while hippo.along - trip.canoe.along > 20 * meter { _ = trip.tick(:drift) }
   while not trip.tick(:wait).has(:hippo_left) {}
   heard = trip.gossip.delivered.size
-  _ = paddle_for(edit trip, 10, :drift)
+  _ = paddle_for(edit trip, 10s, :drift)
   news = trip.gossip.delivered[heard]
   expect news.message.words() == [:hippo, :wait] and news.truth.position.along > hippo.along
   expect trip.verdict_on(news) == :stale
@@ -94,7 +89,7 @@ test "news of a hippo who has waded off is stale, even once the canoe is past wh
 test "a current carries the canoe one lane over" {
   currents: List<Current> = [Current { along: 5 * meter, toward: :right }]
   var trip = Trip(River { length: 20 * meter, sight: 20 * meter, currents })
-  expect paddle_for(edit trip, 9, :drift) == [:swept(:right)]
+  expect paddle_for(edit trip, 9s, :drift) == [:swept(:right)]
   expect trip.canoe.position().lane == 3 and trip.pots() == 5
 }
 
@@ -107,7 +102,7 @@ test "a canoe that waits all the way loses one pot as the time runs out, and no 
   expect trip.seconds_left() == 1 and trip.pots() == 5
   expect trip.tick(:wait) == [:crest(true)]
   expect trip.seconds_left() == 0 and trip.pots() == 4
-  expect paddle_for(edit trip, 2000, :wait) == []
+  expect paddle_for(edit trip, 2000s, :wait) == []
   expect trip.has_landed() and trip.pots() == 4 and trip.seconds_left() == 0
   expect trip.crest == :met(Waypoint { along: 53_188, across: 8000 })
 }
@@ -133,9 +128,9 @@ test "the crest doesn't move the canoe or disturb a message" {
 
   // Until now the crest has shown in the drums' "hurry", so this one is spared it at the last tick.
   var spared = Trip { ..with_crest, crest: :absent }
-  events = paddle_for(edit with_crest, 83, :wait)
+  events = paddle_for(edit with_crest, 83s, :wait)
   expect crests(events) == [:crest(true)]
-  expect events.filter(event => event is not :crest(_)) == paddle_for(edit spared, 83, :wait)
+  expect events.filter(event => event is not :crest(_)) == paddle_for(edit spared, 83s, :wait)
   expect with_crest.gossip == spared.gossip
   while without.ticks < with_crest.ticks { _ = without.tick(:wait) }
   expect with_crest.canoe == without.canoe and with_crest.route == without.route
@@ -143,9 +138,9 @@ test "the crest doesn't move the canoe or disturb a message" {
 
 test "the crest takes nothing from an empty canoe, and a leg has none" {
   var empty = Trip(River { length: 60 * meter, sight: 0 }, pots: 0, has_crest: true)
-  expect paddle_for(edit empty, 200, :wait) == [:crest(false)] and empty.pots() == 0
+  expect paddle_for(edit empty, 200s, :wait) == [:crest(false)] and empty.pots() == 0
   var on_leg = Trip(River(:dawn, 0))
-  expect crests(paddle_for(edit on_leg, 700, :wait)) == [] and on_leg.has_landed()
+  expect crests(paddle_for(edit on_leg, 700s, :wait)) == [] and on_leg.has_landed()
 }
 
 // The canoe is at the jetty of a river of 100 meters, which allows 30 seconds.
@@ -165,14 +160,14 @@ test is_behind_with {
 test "a millimeter is enough to be behind, and nobody is once the crest has come" {
   var trip = Trip(River { length: 99_921, sight: 0 }, has_crest: true)
   expect not Trip { ..trip, ticks: 250 }.is_behind() and Trip { ..trip, ticks: 251 }.is_behind()
-  _ = paddle_for(edit trip, 29, :wait)
+  _ = paddle_for(edit trip, 29s, :wait)
   expect trip.is_behind()
-  expect paddle_for(edit trip, 1, :wait) == [:crest(true)] and not trip.is_behind()
+  expect paddle_for(edit trip, 1s, :wait) == [:crest(true)] and not trip.is_behind()
 }
 
 test "the night's river 5 has 29 messages and 29 calls, and they arrive when they did with none" {
   var trip = Trip(River(:night, 5))
-  events = paddle_for(edit trip, 200, :drift)
+  events = paddle_for(edit trip, 200s, :drift)
   expect events.count(event => event is :drumbeat(_, true)) == 29
   expect trip.seconds() == 176
   expect trip.gossip.delivered[3].message.relay.drums().size == 5
@@ -198,17 +193,14 @@ fn first_word(trip: Trip) -> Phrase {
 test "however wildly it's paddled, every beat and call that sounded is in the gossip at the landing" {
   set_time_limit(120s)
   for seed in 0..300 {
-    var rng = random.new(seed), pace = Pace.drift
     river = if seed < 200 { River(Leg.all[seed % 4], seed) } else { river_of(seed, seed % 5 + 1) }
-    var trip = Trip(river)
+    var trip = Trip(river), paddler = Wild(seed)
     var sounded = List<Drumbeat>(), urgent_at_tick: List<Phrase> = [:clear]
 
     // Each call's tick, and how many beats came before its own.
     var calls = List<(Int, Int)>()
     while not trip.has_landed() {
-      if rng.chance(0.01) { _ = trip.stroke(Side.all[rng.below(2)]) }
-      if rng.chance(0.005) { pace = Pace.all[rng.below(3)] }
-      for event in trip.tick(pace) {
+      for event in paddler.tick(edit trip) {
         :drumbeat(beat, has_call) = event else continue
         if has_call { calls.push((trip.ticks, sounded.size)) }
         sounded.push(beat)
@@ -237,16 +229,11 @@ test "however wildly it's paddled, every beat and call that sounded is in the go
 test "however wildly it's paddled, news is late just when the canoe got to the danger first" {
   set_time_limit(120s)
   for seed in 0..100 {
-    var rng = random.new(seed)
-    var pace = Pace.drift
-    var reached = List<Hazard>()
-    var were_late = List<Bool>()
-    var trip = Trip(River(Leg.all[seed % 4], seed))
+    var trip = Trip(River(Leg.all[seed % 4], seed)), paddler = Wild(seed)
+    var reached = List<Hazard>(), were_late = List<Bool>()
     while not trip.has_landed() {
-      if rng.chance(0.01) { _ = trip.stroke(Side.all[rng.below(2)]) }
-      if rng.chance(0.005) { pace = Pace.all[rng.below(3)] }
       from = trip.canoe.along
-      _ = trip.tick(pace)
+      _ = paddler.tick(edit trip)
       reached.append(trip.hazards.filter(hazard => from < hazard.along <= trip.canoe.along))
       if trip.gossip.delivered.get(were_late.size) is some(news) {
         were_late.push(news.message.seen.most_urgent() is some(hazard) and reached.has(hazard))

@@ -1,8 +1,10 @@
 // The simulated paddlers who measure a river. The page doesn't use them.
+import random { Rng }
 import ../rules/canoe { Pace }
 import ../rules/hazards { middle_lane }
 import ../rules/phrases { Phrase }
-import ../rules/trip { Trip }
+import ../rules/river { Side }
+import ../rules/trip { Event, Trip }
 
 // She knows only what a player can: the words that reach her, how far she has moved sideways since
 // the lookout's call, and whether a current has just moved her.
@@ -75,4 +77,22 @@ pub fn paddle_literally(take trip: Trip, reaction_ticks: Int) -> Trip {
 
 fn pace_for(words: [Phrase]) -> Pace {
   if words.has(:hurry) { :hurry } else if words.has(:wait) { :wait } else { :drift }
+}
+
+// She heeds nothing, and now and then makes a stroke or changes her pace at random.
+pub type Wild { rng: Rng, pace: Pace = :drift }
+
+pub fn Wild.new(seed: Int) -> Wild { Wild { rng: random.new(seed) } }
+
+// Any stroke that she makes before the next tick, and her pace for it.
+pub fn Wild.next_move(edit self) -> (Side?, Pace) {
+  stroke: Side? = if @rng.chance(0.01) { Side.all[@rng.below(2)] } else { none }
+  if @rng.chance(0.005) { @pace = Pace.all[@rng.below(3)] }
+  (stroke, @pace)
+}
+
+pub fn Wild.tick(edit self, edit trip: Trip) -> List<Event> {
+  (stroke, pace) = @next_move()
+  if stroke is some(side) { _ = trip.stroke(side) }
+  trip.tick(pace)
 }
