@@ -1,14 +1,15 @@
 // The trip that's under way, and what the paddler sees and hears of it.
 import ./notices
 import ./rules/canoe { Pace }
-import ./rules/river { River, Side }
+import ./rules/legs { leg_river }
+import ./rules/river { Side }
 import ./rules/trip { Trip }
 import ./scene/bow { Stroke }
 import ./scene/camera { Camera }
 import ./sound/cues { Cue, cue_for }
 import ./sound/speaker { Speaker }
 
-pub var trip = Trip(River(:dawn, 0))
+pub var trip = Trip(leg_river(:dawn, 0))
 pub var camera = Camera {}
 pub var last_stroke: Stroke? = none
 

@@ -1,5 +1,5 @@
 import test_tabs { BrowserTab, css, open_blank_tab, open_tab, wait }
-import ./rules/flood { Reach, river_of }
+import ./rules/flood { Reach, reach_river }
 import ./rules/hazards { Lane, Position, meter, middle_lane }
 import ./rules/legs { Leg }
 import ./rules/lookout { look }
@@ -140,7 +140,7 @@ pub fn bump_once(tab: BrowserTab) {
 // This paddler has seen the map. She hurries down a reach of flood 7 to its landing, and steers
 // around all but the first `bumps` reefs that are in her way.
 pub fn paddle_reach(tab: BrowserTab, reach: Reach, bumps: Int = 0) {
-  river = river_of(7, reach)
+  river = reach_river(7, reach)
   var lane: Lane = middle_lane, bumps_left = bumps
   tab.click("Push off")
   tab.key_down("up")

@@ -1,7 +1,6 @@
 // What a trip is down: one river of a leg, or the next reach of a run down a flood.
-import ./legs { Leg }
+import ./legs { Leg, leg_river }
 import ./phrases { Phrase }
-import ./river { River }
 import ./run { Run }
 import ./trip { Trip }
 
@@ -10,7 +9,7 @@ pub type Course = leg(Leg, seed: Int) | flood(Run)
 // The canoe at the jetty.
 pub fn Course.trip(self) -> Trip {
   match self {
-    :leg(leg, seed) => Trip(River(leg, seed))
+    :leg(leg, seed) => Trip(leg_river(leg, seed))
     :flood(run) => run.trip()
   }
 }

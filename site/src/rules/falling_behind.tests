@@ -2,10 +2,11 @@
 import ../testing/paddlers { Wild, paddle_as_advised, paddle_carefully }
 import ../testing/trips { paddle_until }
 import ./canoe { tick_ms }
-import ./flood { river_of }
+import ./crest { seconds_allowed }
+import ./flood { reach_river }
+import ./legs { leg_river }
 import ./message { Verdict }
 import ./phrases { Beat, Phrase }
-import ./river { River }
 import ./run { Run }
 import ./trip { Trip }
 
@@ -89,13 +90,13 @@ test "a rock in her path outranks the crest, and hurry is said again once she ha
 }
 
 test "on a leg, nobody is ever behind" {
-  var trip = Trip(River(:dawn, 0))
+  var trip = Trip(leg_river(:dawn, 0))
   _ = paddle_until(edit trip, 30s, :wait)
   expect heard(trip) == [(400, [:clear])]
 }
 
 fn after_a_long_wait(flood: Int, reach: Int) -> Trip {
-  var trip = Trip(river_of(flood, reach), has_crest: true)
+  var trip = Trip(reach_river(flood, reach), has_crest: true)
   _ = paddle_until(edit trip, 40s, :wait)
   trip
 }
@@ -109,7 +110,7 @@ test "after a long wait on flood 1, hurrying on breaks every pot, and easing off
 
 // The bumps and the crest, each of which takes a pot while there is one.
 fn losses(trip: Trip) -> Int {
-  trip.mishaps.size + (if trip.seconds() > trip.river.seconds_allowed() { 1 } else { 0 })
+  trip.mishaps.size + (if trip.seconds() > seconds_allowed(trip.river) { 1 } else { 0 })
 }
 
 // README.md gives these figures.
@@ -141,7 +142,7 @@ test "on floods 0 to 49, the careful paddler hears no hurry, and all is as it wa
   var landings = List<Int>(), gossip = List<Int>()
   for flood in 0..50 {
     for reach in 1..=5 {
-      trip = paddle_carefully(Trip(river_of(flood, reach), has_crest: true), reaction_ticks)
+      trip = paddle_carefully(Trip(reach_river(flood, reach), has_crest: true), reaction_ticks)
       landings.push(trip.ticks)
       for news in trip.gossip.delivered {
         expect news.message.words() != [:hurry]
@@ -157,7 +158,7 @@ test "on floods 0 to 49, the careful paddler hears no hurry, and all is as it wa
 // A plain account of being behind. At 4 meters a second, a millimeter takes a quarter of a
 // millisecond.
 fn is_plainly_behind(trip: Trip) -> Bool {
-  ms_left = 1000 * trip.river.seconds_allowed() - 20 * trip.ticks
+  ms_left = 1000 * seconds_allowed(trip.river) - 20 * trip.ticks
   ms_left > 0 and F64(trip.river.length - trip.canoe.along) / 4.0 > F64(ms_left)
 }
 
@@ -166,7 +167,7 @@ test "however wildly it's paddled, hurry is for a canoe that's behind, and nothi
   var hurries = List<Verdict>(), never_behind = 0
   for seed in 0..100 {
     var paddler = Wild(seed), has_been_behind = false
-    river = river_of(seed, seed % 5 + 1)
+    river = reach_river(seed, seed % 5 + 1)
     var trip = Trip(river, has_crest: true), crestless = Trip(river)
     var wants_hurry_at_tick: List<Bool> = [false]
     while not trip.has_landed() {

@@ -1,9 +1,8 @@
 // Lays out the five reaches of a flood from its number.
 import random { Rng }
 import ./hazards { Lane, middle_lane }
-import ./legs { Stretch }
 import ./passage { Obstacle, Survey, obstacles, spacings }
-import ./river { River }
+import ./river { River, Stretch }
 
 pub const reach_count = 5
 pub const flood_count = 100_000
@@ -11,16 +10,16 @@ pub const flood_count = 100_000
 pub type Flood = Int where 0 <= it < flood_count
 pub type Reach = Int where 1 <= it <= reach_count
 
-const village_names: List<Text> = [
+const flood_villages: List<Text> = [
   "Adu", "Belo", "Chima", "Doru", "Esi", "Fela", "Gomi", "Halu", "Jemba", "Kiro", "Lusa", "Mabi",
   "Neru",
 ]
 
 pub fn parse_flood(text: Str) -> Flood? { Flood.of(try text.parse_digits(10)) }
 
-pub fn river_of(flood: Flood, reach: Reach) -> River {
+pub fn reach_river(flood: Flood, reach: Reach) -> River {
   var rng = random.stream(flood, reach)
-  var names = copy village_names
+  var names = copy flood_villages
   rng.shuffle(edit names)
   var survey = Survey(names)
   for obstacle in plan(reach, edit rng) {
@@ -31,7 +30,7 @@ pub fn river_of(flood: Flood, reach: Reach) -> River {
 }
 
 // No reach has more hippos than its time allows the careful paddler to wait for.
-table stretches_of(reach: Reach, animal: Stretch) -> List<Stretch> {
+table reach_stretches(reach: Reach, animal: Stretch) -> List<Stretch> {
   1 | _ => [:reef, :reef, :reef, :swept_reef, animal]
   2 | _ => [:reef, :reef, :reef, :swept_reef, :swept_reef, animal]
   3 | _ => [:reef, :reef, :reef, :swept_reef, :swept_reef, :crocodile, animal]
@@ -41,7 +40,7 @@ table stretches_of(reach: Reach, animal: Stretch) -> List<Stretch> {
 
 // Any order is fair, so this draws them until one is also a test of the paddler.
 fn plan(reach: Reach, edit rng: Rng) -> List<Obstacle> {
-  var stretches = stretches_of(reach, one_of([Stretch.crocodile, :hippo], edit rng))
+  var stretches = reach_stretches(reach, one_of([Stretch.crocodile, :hippo], edit rng))
   loop {
     rng.shuffle(edit stretches)
     var drawn = List<Obstacle>(), lane: Lane = middle_lane

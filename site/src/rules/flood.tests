@@ -31,7 +31,7 @@ test "so does any other flood" (flood: Flood, reach: Reach) {
 }
 
 test "it's stale news that sends the literal paddler onto her first rock" {
-  trip = paddle_literally(Trip(river_of(each(0..10), each(1..=5))), 50)
+  trip = paddle_literally(Trip(reach_river(each(0..10), each(1..=5))), 50)
   rock = trip.mishaps[0].hazard
   warning =
     trip.gossip.delivered.first_where(news => news.message.seen.most_urgent()?.along == rock.along)
@@ -52,7 +52,7 @@ fn kind_of(hazard: Hazard) -> Text {
 }
 
 test "the order, the spacing and the currents differ from flood to flood" {
-  rivers = List.filled_by(20, flood => river_of(flood, 3))
+  rivers = List.filled_by(20, flood => reach_river(flood, 3))
   expect Set.of(rivers.map(river => outline(river).map(it => it.0))).size == 20
   expect Set.of(rivers.map(river => outline(river).map(it => it.1))).size > 10
   expect Set.of(rivers.map(river => river.currents)).size == 20
@@ -60,12 +60,12 @@ test "the order, the spacing and the currents differ from flood to flood" {
 
 // A kept run and a friend's link both rely on this.
 test "a number always gives the same reaches" {
-  expect outline(river_of(7, 1))
+  expect outline(reach_river(7, 1))
     == [(72, "reef"), (120, "reef"), (198, "reef"), (275, "reef"), (325, "crocodile")]
-  expect outline(river_of(7, 2))
+  expect outline(reach_river(7, 2))
     == [(76, "reef"), (147, "hippo"), (214, "reef"), (281, "reef"), (325, "reef"), (396, "reef")]
-  expect river_of(7, 1).currents == [Current { along: 170 * meter, toward: :right }]
-  expect List.filled_by(5, n => river_of(7, n + 1).length / meter) == [390, 442, 598, 546, 676]
+  expect reach_river(7, 1).currents == [Current { along: 170 * meter, toward: :right }]
+  expect List.filled_by(5, n => reach_river(7, n + 1).length / meter) == [390, 442, 598, 546, 676]
 }
 
 test "all the water is watched by a village with its own name, and has a way through" (
@@ -74,7 +74,7 @@ test "all the water is watched by a village with its own name, and has a way thr
   meters: u16,
   lane: Lane,
 ) {
-  river = river_of(flood, reach)
+  river = reach_river(flood, reach)
   along = Int(meters) * meter % river.length
   sighting = look(Position { along, lane }, river.hazards, river.sight)
   expect river.lookout_for(along) is not none

@@ -2,8 +2,7 @@
 // end of each, the careful paddler is drifting in a known lane and the drums are silent. So nothing
 // carries over to the next, and trying each passage alone shows that any chain of them is fair.
 import ./hazards { Hazard, Lane, lanes, meter }
-import ./legs { Stretch }
-import ./river { Current, Drum, River, Side, drum_spacing }
+import ./river { Current, Drum, River, Side, Stretch, drum_spacing }
 
 // With this short a sight and this long a rest, a far lookout's second warning comes too late.
 const sight = 36 * meter

@@ -1,7 +1,7 @@
 // One run down a flood: how far it has come, and what it has cost.
 import json { Json }
 import ./canoe { tick_ms }
-import ./flood { Flood, Reach, reach_count, river_of }
+import ./flood { Flood, Reach, reach_count, reach_river }
 import ./score { Score }
 import ./trip { Pots, Trip, pots_aboard }
 
@@ -43,7 +43,7 @@ pub fn Run.trip(self) -> Trip {
   claim result.pots() == @pots and result.ticks == 0
   claim (result.crest == :coming) == not @has_met_crest
 
-  Trip(river_of(@flood, @reach()), pots: @pots, has_crest: not @has_met_crest)
+  Trip(reach_river(@flood, @reach()), pots: @pots, has_crest: not @has_met_crest)
 }
 
 // The run once it has taken in what has happened on the trip so far.

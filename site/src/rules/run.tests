@@ -23,7 +23,7 @@ fn run_with(bumps_by_reach: [Int]) -> Run {
 
 test "a reach is the same however the ones before it were paddled" {
   (perfect, bumpy) = (run_with([0]).trip(), run_with([2]).trip())
-  expect perfect.river == bumpy.river and perfect.river == river_of(7, 2)
+  expect perfect.river == bumpy.river and perfect.river == reach_river(7, 2)
   expect (perfect.pots(), bumpy.pots()) == (5, 3)
 }
 

@@ -1,5 +1,6 @@
 // One trip down one river, a tick at a time.
 import ./canoe { Canoe, Pace, tick_ms }
+import ./crest { seconds_allowed }
 import ./gossip { Gossip }
 import ./hazards { Danger, Hazard, lane_width, meter }
 import ./lookout { Sighting, look }
@@ -81,16 +82,16 @@ pub fn Trip.pots(self) -> Pots {
 pub fn Trip.seconds(self) -> Int { @ticks * tick_ms / 1000 }
 
 // This reaches 0 just as the crest comes.
-pub fn Trip.seconds_left(self) -> Int { max(0, @river.seconds_allowed() - @seconds()) }
+pub fn Trip.seconds_left(self) -> Int { max(0, seconds_allowed(@river) - @seconds()) }
 
 // Whether the crest would catch the canoe if it drifted the rest of the way.
 pub fn Trip.is_behind(self) -> Bool {
   // It drifts at 4 meters a second. Nothing is rounded, and equal isn't behind.
-  spec ms_left = 1000 * @river.seconds_allowed() - @ticks * tick_ms
+  spec ms_left = 1000 * seconds_allowed(@river) - @ticks * tick_ms
   claim result
     == (@crest == :coming and 1000 * (@river.length - @canoe.along) > 4 * meter * ms_left)
 
-  ticks_left = 1000 * @river.seconds_allowed() / tick_ms - @ticks
+  ticks_left = 1000 * seconds_allowed(@river) / tick_ms - @ticks
   @crest == :coming and @river.length - @canoe.along > Pace.drift.speed * ticks_left
 }
 
@@ -232,7 +233,7 @@ pub fn Trip.tick(edit self, pace: Pace) -> List<Event> {
   // The crest comes just when the time is up and the canoe hasn't landed, and never comes again.
   claim if old @crest == :coming
       and not @has_landed()
-      and @ticks * tick_ms >= 1000 * @river.seconds_allowed() {
+      and @ticks * tick_ms >= 1000 * seconds_allowed(@river) {
     @crest == :met(Waypoint { along: @canoe.along, across: @canoe.across })
   } else {
     @crest == old @crest

@@ -1,8 +1,8 @@
 import ../testing/paddlers { Wild }
 import ../testing/trips { paddle_for }
-import ./flood { river_of }
+import ./flood { reach_river }
 import ./hazards { meter }
-import ./legs { Leg }
+import ./legs { Leg, leg_river }
 import ./phrases { Phrase, encode }
 import ./river { Current }
 
@@ -19,7 +19,7 @@ test "a canoe drifts at four meters a second, and the clock stops at the landing
 }
 
 test "drifting takes 67.34 seconds on dawn's river 0, and 103.46 on flood 7's first reach" {
-  (river, ms) = each((River(:dawn, 0), 67_340), (river_of(7, 1), 103_460))
+  (river, ms) = each((leg_river(:dawn, 0), 67_340), (reach_river(7, 1), 103_460))
   var trip = Trip(river)
   _ = paddle_for(edit trip, 120s, :drift)
   expect trip.ticks * tick_ms == ms
@@ -75,7 +75,7 @@ test "a hippo can't be outrun" {
 }
 
 test "news of a hippo who has waded off is stale, even once the canoe is past where she stood" {
-  var trip = Trip(River(:night, 3))
+  var trip = Trip(leg_river(:night, 3))
   hippo = trip.hazards.first_where(hazard => hazard.danger == :hippo) else panic("there's no hippo")
   while hippo.along - trip.canoe.along > 20 * meter { _ = trip.tick(:drift) }
   while not trip.tick(:wait).has(:hippo_left) {}
@@ -122,7 +122,7 @@ test "landing at exactly 2:13 costs nothing, and a tick later costs a pot" {
 }
 
 test "the crest doesn't move the canoe or disturb a message" {
-  var with_crest = Trip(river_of(7, 1), has_crest: true), without = Trip(river_of(7, 1))
+  var with_crest = Trip(reach_river(7, 1), has_crest: true), without = Trip(reach_river(7, 1))
   while with_crest.ticks < 117 * 50 - 1 { _ = with_crest.tick(:wait) }
   expect with_crest.gossip.in_the_air is not none
 
@@ -139,7 +139,7 @@ test "the crest doesn't move the canoe or disturb a message" {
 test "the crest takes nothing from an empty canoe, and a leg has none" {
   var empty = Trip(River { length: 60 * meter, sight: 0 }, pots: 0, has_crest: true)
   expect paddle_for(edit empty, 200s, :wait) == [:crest(false)] and empty.pots() == 0
-  var on_leg = Trip(River(:dawn, 0))
+  var on_leg = Trip(leg_river(:dawn, 0))
   expect crests(paddle_for(edit on_leg, 700s, :wait)) == [] and on_leg.has_landed()
 }
 
@@ -166,7 +166,7 @@ test "a millimeter is enough to be behind, and nobody is once the crest has come
 }
 
 test "the night's river 5 has 29 messages and 29 calls, and they arrive when they did with none" {
-  var trip = Trip(River(:night, 5))
+  var trip = Trip(leg_river(:night, 5))
   events = paddle_for(edit trip, 200s, :drift)
   expect events.count(event => event is :drumbeat(_, true)) == 29
   expect trip.seconds() == 176
@@ -193,7 +193,12 @@ fn first_word(trip: Trip) -> Phrase {
 test "however wildly it's paddled, every beat and call that sounded is in the gossip at the landing" {
   set_time_limit(120s)
   for seed in 0..300 {
-    river = if seed < 200 { River(Leg.all[seed % 4], seed) } else { river_of(seed, seed % 5 + 1) }
+    river = if seed < 200 {
+      leg_river(Leg.all[seed % 4], seed)
+    } else {
+      reach_river(seed, seed % 5 + 1)
+    }
+
     var trip = Trip(river), paddler = Wild(seed)
     var sounded = List<Drumbeat>(), urgent_at_tick: List<Phrase> = [:clear]
 
@@ -229,7 +234,7 @@ test "however wildly it's paddled, every beat and call that sounded is in the go
 test "however wildly it's paddled, news is late just when the canoe got to the danger first" {
   set_time_limit(120s)
   for seed in 0..100 {
-    var trip = Trip(River(Leg.all[seed % 4], seed)), paddler = Wild(seed)
+    var trip = Trip(leg_river(Leg.all[seed % 4], seed)), paddler = Wild(seed)
     var reached = List<Hazard>(), were_late = List<Bool>()
     while not trip.has_landed() {
       from = trip.canoe.along

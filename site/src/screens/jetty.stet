@@ -3,6 +3,7 @@ import icons { Icon }
 import widgets/shortcuts { KeyCaps }
 import ../logbook
 import ../recital
+import ../rules/crest { seconds_allowed }
 import ../rules/hazards { meter }
 import ../rules/legs { Leg, new_phrases }
 import ../rules/phrases { Phrase, beats_of }
@@ -40,7 +41,7 @@ pub view ReachJetty(run: Run, trip: Trip) {
       <h1 tabindex="-1" autofocus>{reach_title(run.reach())}</h1>
       <p class="advice">
         "You have " <b>{run.pots.with_noun("pot", "pots")}</b> ", and "
-        <b>{clock(trip.river.seconds_allowed())}</b> " to paddle {trip.river.length / meter} m."
+        <b>{clock(seconds_allowed(trip.river))}</b> " to paddle {trip.river.length / meter} m."
         if run.has_met_crest {
           " The crest has had its pot on this reach, and takes no other."
         }

@@ -1,9 +1,8 @@
-import ../rules/legs { Leg }
-import ../rules/river { River }
+import ../rules/legs { Leg, leg_river }
 
 test "each drum is on its own side, and is fainter than the one before and in another voice" {
   for leg in Leg.all {
-    drums = River(leg, 0).drums
+    drums = leg_river(leg, 0).drums
     cues = drums.map(drum => drum_on_bank(:low, drum, Canoe()))
     for n in 1..drums.size {
       expect if drums[n].bank == :left { cues[n].pan < 0.0 } else { cues[n].pan > 0.0 }
@@ -15,7 +14,7 @@ test "each drum is on its own side, and is fainter than the one before and in an
 }
 
 test "each event can be told by ear, and a current is heard on the side that it pulls to" {
-  trip = Trip(River(:dawn, 0))
+  trip = Trip(leg_river(:dawn, 0))
   events: List<Event> = [
     :swept(:left), :swept(:right), :mishap(:hippo), :crocodile_missed, :hippo_left, :crest(true),
   ]

@@ -1,10 +1,10 @@
 // What the paddlers have to show of the flood. The tests try some of it, and slow/ tries it all.
 import ../rules/canoe { Pace, tick_ms }
-import ../rules/flood { Flood, Reach, river_of }
+import ../rules/crest { seconds_allowed }
+import ../rules/flood { Flood, Reach, reach_river }
 import ../rules/hazards { Lane, lanes, meter, middle_lane }
-import ../rules/legs { Stretch }
 import ../rules/passage { Obstacle, Spacing, Survey, obstacles, spacings }
-import ../rules/river { River }
+import ../rules/river { River, Stretch }
 import ../rules/trip { Trip }
 import ./paddlers { Careful, paddle_carefully, paddle_literally }
 
@@ -28,7 +28,7 @@ pub type Fault =
 
 // What's wrong with a reach, by the measures that README.md gives.
 pub fn fault_of(flood: Flood, reach: Reach) -> Fault? {
-  river = river_of(flood, reach)
+  river = reach_river(flood, reach)
   if Set.of(river.hazards.map(hazard => hazard.along)).size != 4 + reach { return :hazard_count }
   if river.hazards.all(hazard => hazard.danger is :rock(_)) { return :no_animal }
 
@@ -36,7 +36,7 @@ pub fn fault_of(flood: Flood, reach: Reach) -> Fault? {
   // hears no "hurry" by itself, just as in the passages' trials, which have no crest.
   hippos = river.hazards.count(hazard => hazard.danger == :hippo)
   most_ticks = starting_delay_ticks + river.length / Pace.drift.speed + hippos * hippo_delay_ticks
-  if most_ticks * tick_ms > 1000 * river.seconds_allowed() { return :too_little_time }
+  if most_ticks * tick_ms > 1000 * seconds_allowed(river) { return :too_little_time }
 
   careful = paddle_carefully(Trip(river, has_crest: true), 1000 / tick_ms)
   if careful.mishaps != [] { return :careful_hit }
