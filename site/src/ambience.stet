@@ -17,7 +17,9 @@ task paddle_hard {
 task murmur {
   restart on voyage.is_afloat, helm.pace
 
-  Speaker.set_river_loudness(if voyage.is_afloat { 0.08 + F64(helm.pace.speed) / 1000.0 } else { 0.0 })
+  Speaker.set_river_loudness(
+    if voyage.is_afloat { 0.08 + F64(helm.pace.speed) / 1000.0 } else { 0.0 }
+  )
 }
 
 task birdsong {

@@ -71,8 +71,9 @@ pub view PaceButton(pace: Pace, children: view(), ...button) {
   </button>
 }
 
-// A phone may give a PaceButton the click of a finger that only came near it. So a click is expected
-// after a pointer is let go anywhere in here, until one comes or Enter is about to make its own.
+// A phone may give a PaceButton the click of a finger that only came near it. So a click is
+// expected after a pointer is let go anywhere in here, until one comes or Enter is about to make
+// its own.
 pub view PaceArea(children: view(), ...div) {
   <div
     role="presentation"
