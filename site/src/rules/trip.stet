@@ -8,6 +8,8 @@ import ./message { Delivery, Message, Verdict }
 import ./relay { Drumbeat }
 import ./river { River, Side }
 
+part trip_claims
+
 pub const pots_aboard = 5
 
 pub type Pots = Int where 0 <= it <= pots_aboard
@@ -26,14 +28,6 @@ pub type Event =
   | crocodile_missed
   | hippo_left
   | crest(takes_pot: Bool)
-
-spec fn drumbeats(events: [Event]) -> [Drumbeat] {
-  events.flat_map(event => if event is :drumbeat(beat, _) { [beat] } else { [] })
-}
-
-spec fn beats_with_calls(events: [Event]) -> [Drumbeat] {
-  events.flat_map(event => if event is :drumbeat(beat, true) { [beat] } else { [] })
-}
 
 pub data Waypoint { along: Int, across: Int }
 pub data Mishap { hazard: Hazard, across: Int }
@@ -124,126 +118,27 @@ pub fn Trip.sighting(self) -> Sighting {
   Sighting { ..look(@canoe.position(), @hazards, @river.sight), is_behind: @is_behind() }
 }
 
-// Whether the drum has a neighbor upstream that's nearer to the canoe.
-spec fn Trip.has_nearer_neighbor(self, drum: Size) -> Bool {
-  drum > 0 and @canoe.along - @river.drums[drum - 1].along < @river.drums[drum].along - @canoe.along
-}
-
-// Whether `news` is that message arriving now, from a drum whose neighbor upstream is no nearer.
-spec fn Trip.is_arrival_of(self, message: Message, news: Delivery) -> Bool {
-  news.message.seen == message.seen
-    and news.message.seen_at_tick == message.seen_at_tick
-    and news.heard_at_tick == @ticks
-    and news.truth == @sighting()
-    and not @has_nearer_neighbor(news.message.drum())
-}
-
-// The canoe is holding a line in watched water, and isn't about to land.
-spec fn Trip.can_be_reported(self) -> Bool {
-  @canoe.across == @canoe.bound_for * lane_width
-    and @river.lookout_for(@canoe.along) is not none
-    and @river.length - @canoe.along >= 10 * meter
-}
-
+// trip_claims.stet spells out the rules that these claims name, in the same order.
 pub fn Trip.tick(edit self, pace: Pace) -> List<Event> {
-  // The beats that go out to be sounded are just those that the relays gain, on the same drums.
-  claim @gossip.played() == old @gossip.played() + drumbeats(result)
+  // The clock and the lookouts.
+  claim time_passes(old self, self)
+  claim message_keeps_its_sighting(old self, self)
+  claim only_first_beat_has_call(old self, self, result)
+  claim danger_is_reported(old self, self)
+  claim open_water_is_reported_once(old self, self)
+  claim nobody_is_hurried_for_nothing(old self, self)
 
-  // A message begins with the canoe's true position at that moment, and keeps it to the end.
-  claim if @gossip.in_the_air is some(message) {
-    if old @gossip.in_the_air is some(before) {
-      message.seen == before.seen and message.seen_at_tick == before.seen_at_tick
-    } else {
-      message.seen == @sighting()
-        and message.seen.position == @canoe.position()
-        and message.seen_at_tick == @ticks
-    }
-  }
+  // The drums.
+  claim relayed_beats_are_sounded(old self, self, result)
+  claim due_beat_is_played(old self, self, result)
+  claim message_ends_only_by_delivery(old self, self)
+  claim message_moves_only_nearer(self, result)
 
-  // A message begins with one beat, which has the lookout's call. No other beat has one.
-  claim if old @gossip.in_the_air is none and @gossip.in_the_air is some(message) {
-    beats_with_calls(result) == [Drumbeat { drum: message.drum(), beat: message.relay.sent[0] }]
-      and message.relay.played() == beats_with_calls(result)
-  } else {
-    beats_with_calls(result) == []
-  }
-
-  // The next lookout downstream speaks only when she may, and always does then if there's danger.
-  claim if not old @has_landed() and old @gossip.in_the_air is none {
-    may_speak = (old @gossip).is_due(@ticks) and @can_be_reported()
-    if @gossip.in_the_air is some(message) {
-      may_speak and message.drum() == @river.lookout_for(@canoe.along)
-    } else {
-      not may_speak or @sighting().most_urgent() is none
-    }
-  }
-
-  // With no danger, she speaks just if "hurry" or "clear" wouldn't repeat the last message.
-  claim if not old @has_landed()
-      and old @gossip.in_the_air is none
-      and (old @gossip).is_due(@ticks)
-      and @can_be_reported()
-      and @sighting().most_urgent() is none {
-    (@gossip.in_the_air is none)
-      == (old @gossip).has_just_said(if @is_behind() { :hurry } else { :clear })
-  }
-
-  // Nobody is hurried for nothing.
-  claim if old @gossip.in_the_air is none and @gossip.in_the_air is some(message) {
-    message.seen.report() != [:hurry] or @is_behind()
-  }
-
-  // Until the landing, time passes, and each beat that falls due is played.
-  claim if not old @has_landed() { @ticks == old @ticks + 1 }
-  claim if not old @has_landed() and old @gossip.in_the_air is some(before) {
-    if (old @gossip).is_due(@ticks) {
-      drumbeats(result).size == 1
-        and if @gossip.in_the_air is some(message) {
-          0 <= message.beats_left() < before.beats_left()
-        }
-    } else {
-      identical(@gossip, old @gossip)
-    }
-  }
-
-  // A message leaves the air only by being delivered, and nothing else is delivered.
-  claim if old @gossip.in_the_air is some(before) and @gossip.in_the_air is none {
-    @gossip.delivered.last() is some(news)
-      and @gossip.delivered == old @gossip.delivered + [news]
-      and @is_arrival_of(before, news)
-  } else {
-    @gossip.delivered == old @gossip.delivered
-  }
-
-  // A drummer who has just finished passes the message on only if that brings it nearer.
-  claim if drumbeats(result).size > 0 and @gossip.in_the_air is some(message) {
-    not message.relay.is_told() or @has_nearer_neighbor(message.drum())
-  }
-
-  // A hazard goes only when the paddler is told that a hippo has left, and none comes back.
+  // The river, its hippos, the crest and the pots.
   claim @river == old @river
-  claim if result.has(:hippo_left) {
-    any hippo in old @hazards {
-      hippo.danger == :hippo and @hazards == (old @hazards).filter(hazard => hazard != hippo)
-    }
-  } else {
-    @hazards == old @hazards
-  }
-
-  // The crest comes just when the time is up and the canoe hasn't landed, and never comes again.
-  claim if old @crest == :coming
-      and not @has_landed()
-      and @ticks * tick_ms >= 1000 * seconds_allowed(@river) {
-    @crest == :met(Waypoint { along: @canoe.along, across: @canoe.across })
-  } else {
-    @crest == old @crest
-  }
-
-  // No pot comes back, and none goes but the one for each mishap and the one for the crest.
-  claim {
-    losses = @mishaps.size - old @mishaps.size + (if @crest == old @crest { 0 } else { 1 })
-    losses >= 0 and @pots() == max(0, old @pots() - losses)
-  }
+  claim only_a_hippo_leaves(old self, self, result)
+  claim crest_comes_when_time_is_up(old self, self)
+  claim each_loss_costs_one_pot(old self, self)
 
   if @has_landed() { return [] }
   var events = @paddle(pace)
