@@ -150,7 +150,7 @@ pub fn paddle_reach(tab: BrowserTab, reach: Reach, bumps: Int = 0) {
       lane = (lane + current.toward.sign).clamp(0, 4)
     }
 
-    ahead = look(Position { along: along - 1, lane }, river.hazards, 1)
+    ahead = look(Position { along: along - 1, lane }, river.hazards, 1, is_behind: false)
     danger = ahead.most_urgent()?.danger else continue
     way = ahead.way_through() else lane
     if danger == :hippo {

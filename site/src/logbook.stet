@@ -4,7 +4,7 @@ import ./rules/course { Course }
 import ./rules/flood { Flood }
 import ./rules/ledger { Ledger }
 import ./rules/legs { Leg }
-import ./rules/score { Score }
+import ./rules/score { Score, leg_score }
 import ./rules/trip { Trip }
 
 // A slot's own notice of a refused save would cover the paddling buttons.
@@ -42,10 +42,7 @@ pub fn push_off(course: Course) -> Bool {
 pub fn record(course: Course, trip: Trip) -> Bool {
   match course {
     :leg(leg, _) => {
-      if trip.has_landed() {
-        record_best(leg, Score { pots: trip.pots(), seconds: trip.seconds() })
-      }
-
+      if trip.has_landed() { record_best(leg, leg_score(trip)) }
       true
     }
     :flood(run) => {

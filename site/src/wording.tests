@@ -5,6 +5,7 @@ fn described(lane: Lane, dangers: [Danger]) -> Text {
   describe(Sighting {
     position: Position { along: 10_000, lane },
     hazards: dangers.map(danger => Hazard { along: 22_500, danger }),
+    is_behind: false,
   })
 }
 

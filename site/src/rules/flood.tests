@@ -76,7 +76,7 @@ test "all the water is watched by a village with its own name, and has a way thr
 ) {
   river = reach_river(flood, reach)
   along = Int(meters) * meter % river.length
-  sighting = look(Position { along, lane }, river.hazards, river.sight)
+  sighting = look(Position { along, lane }, river.hazards, river.sight, is_behind: false)
   expect river.lookout_for(along) is not none
   expect sighting.way_through() is some(open) and (open - lane).abs() <= 2
   expect river.drums.map(drum => drum.along)

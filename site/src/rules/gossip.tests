@@ -27,7 +27,7 @@ fn listen(
   to: Int,
 ) -> List<(Int, Size, Beat)> {
   river = test_river()
-  now = look(Position { along: meters * meter, lane }, river.hazards, river.sight)
+  now = look(Position { along: meters * meter, lane }, river.hazards, river.sight, is_behind: false)
   var heard = List<(Int, Size, Beat)>()
   for tick in from..to {
     gossip.spot(river, now, tick)

@@ -18,7 +18,7 @@ test "all the water is watched, with a way through, told in phrases that were ta
 ) {
   river = leg_river(leg, seed)
   along = Int(meters) * meter % river.length
-  sighting = look(Position { along, lane }, river.hazards, river.sight)
+  sighting = look(Position { along, lane }, river.hazards, river.sight, is_behind: false)
   expect river.lookout_for(along) is not none
   expect sighting.way_through() is some(open) and (open - lane).abs() <= 2
   expect sighting.report().all(phrase => leg.phrases().has(phrase))

@@ -4,10 +4,10 @@ import ./phrases { Phrase }
 
 // All that a lookout knows: where the canoe was, the hazards within her sight ahead of it, and
 // whether it was too far behind to drift in before the crest.
-pub data Sighting { position: Position, hazards: List<Hazard>, is_behind: Bool = false }
+pub data Sighting { position: Position, hazards: List<Hazard>, is_behind: Bool }
 
-pub fn look(position: Position, hazards: [Hazard], sight: Int) -> Sighting {
-  claim result.position == position
+pub fn look(position: Position, hazards: [Hazard], sight: Int, is_behind: Bool) -> Sighting {
+  claim result.position == position and result.is_behind == is_behind
   claim every hazard: Hazard {
     result.hazards.has(hazard)
       == (hazards.has(hazard) and 0 < hazard.along - position.along <= sight)
@@ -17,6 +17,7 @@ pub fn look(position: Position, hazards: [Hazard], sight: Int) -> Sighting {
   Sighting {
     position,
     hazards: hazards.filter(hazard => position.along < hazard.along <= farthest),
+    is_behind,
   }
 }
 

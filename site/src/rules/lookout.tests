@@ -2,7 +2,7 @@ fn rock(along: Int, lane: Lane) -> Hazard { Hazard { along, danger: :rock(lane) 
 
 // The canoe is at 100, and the lookout can see as far as 150.
 fn report_from(lane: Lane, hazards: [Hazard]) -> List<Phrase> {
-  look(Position { along: 100, lane }, hazards, 50).report()
+  look(Position { along: 100, lane }, hazards, 50, is_behind: false).report()
 }
 
 test "only what's ahead, in sight and in the canoe's path is reported" {

@@ -2,7 +2,7 @@
 import json { Json }
 import ./canoe { tick_ms }
 import ./flood { Flood, Reach, reach_count, reach_river }
-import ./score { Score }
+import ./score { Score, reach_score }
 import ./trip { Pots, Trip, pots_aboard }
 
 // `has_met_crest` is about the reach that's next to be landed, and outlasts turning back.
@@ -70,7 +70,7 @@ pub fn Run.after(self, trip: Trip) -> Run {
     return Run { ..self, pots, has_met_crest: @has_met_crest or trip.crest is :met(_) }
   }
 
-  landing = Score { pots, seconds: (trip.ticks * tick_ms).ceil_div(1000) }
+  landing = reach_score(trip, pots)
   Run { flood: @flood, pots, landings: @landings + [landing], has_met_crest: false }
 }
 

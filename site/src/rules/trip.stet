@@ -73,6 +73,8 @@ pub fn Trip.pots(self) -> Pots {
   max(0, @pots_at_jetty - @mishaps.size - (if @crest is :met(_) { 1 } else { 0 }))
 }
 
+// The seconds that have gone by in full, as a clock shows them. score.stet has the time that
+// counts.
 pub fn Trip.seconds(self) -> Int { @ticks * tick_ms / 1000 }
 
 // This reaches 0 just as the crest comes.
@@ -115,7 +117,7 @@ pub fn Trip.sighting(self) -> Sighting {
       == (@hazards.has(hazard) and 0 < hazard.along - @canoe.along <= @river.sight)
   }
 
-  Sighting { ..look(@canoe.position(), @hazards, @river.sight), is_behind: @is_behind() }
+  look(@canoe.position(), @hazards, @river.sight, @is_behind())
 }
 
 // trip_claims.stet spells out the rules that these claims name, in the same order.
@@ -186,12 +188,18 @@ fn Trip.meet_current(edit self, from: Int) -> Event? {
   if @canoe.veer(current.toward) { :swept(current.toward) } else { none }
 }
 
-fn Trip.meet_hazard(edit self, from: Int) -> Event? {
-  reached = Sighting {
+// No lookout sees this. It's the hazards that the bow has reached since `from`, put as a Sighting
+// so that her own rules decide which of them is hit, and which gap the canoe is washed to.
+fn Trip.hazards_reached(self, from: Int) -> Sighting {
+  Sighting {
     position: @canoe.position(),
     hazards: @hazards.filter(hazard => from < hazard.along <= @canoe.along),
+    is_behind: false,
   }
+}
 
+fn Trip.meet_hazard(edit self, from: Int) -> Event? {
+  reached = @hazards_reached(from)
   hazard = try reached.most_urgent()
   if hazard.danger == :crocodile and @canoe.speed > speed_of_a_crocodile {
     return :crocodile_missed

@@ -5,6 +5,7 @@ import ../map/talk { Talk }
 import ../map/terrain { Terrain }
 import ../rules/legs { Leg }
 import ../rules/run { Run }
+import ../rules/score { leg_score }
 import ../rules/trip { Trip, pots_aboard }
 import ../voyage
 import ../wording { clock, reach_title }
@@ -19,7 +20,9 @@ table greeting(pots: Int) -> Str {
 }
 
 pub view Landing(leg: Leg, trip: Trip) {
-  <Account trip={trip} place={leg.landing} seconds={trip.seconds()} heading={greeting(trip.pots())}>
+  score = leg_score(trip)
+
+  <Account trip={trip} place={leg.landing} seconds={score.seconds} heading={greeting(score.pots)}>
     <button class="ghost" on.click={voyage.leave()}>"All legs"</button>
     <button on.click={voyage.choose(leg)}>"Again, with new rocks"</button>
     if leg.next() is some(next) {
