@@ -8,6 +8,7 @@ const landing_x = 1110.0
 const lane_height = 22.0
 
 pub const map_width = 1200.0
+pub const map_height = 388.0
 pub const half_width = 60.0
 
 pub data Point { x: F64, y: F64 }

@@ -2,8 +2,8 @@
 import ../rules/hazards { Hazard, lane_width }
 import ../rules/river { Current, Drum }
 import ../rules/trip { Trip }
-import ../scene/camera { scatter }
-import ./chart { Chart, Point, half_width, midstream, streamline }
+import ../scatter { scatter }
+import ./chart { Chart, Point, half_width, map_height, midstream, streamline }
 
 pub view Terrain(trip: Trip, chart: Chart) {
   <Banks/>
@@ -39,7 +39,7 @@ view Banks() {
   <path class="water" d={streamline(0.0)} stroke-width={2.0 * half_width}/>
   for offset in [-33, -11, 11, 33] { <path class="flow-line" d={streamline(F64(offset))}/> }
   <text class="bank-name" x="14" y="24">"left bank"</text>
-  <text class="bank-name" x="14" y="374">"right bank"</text>
+  <text class="bank-name" x="14" y={map_height - 14.0}>"right bank"</text>
 }
 
 view CurrentMark(chart: Chart, current: Current) {

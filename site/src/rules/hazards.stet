@@ -8,6 +8,8 @@ pub const middle_lane = 2
 pub const meter = 1000
 pub const lane_width = 4 * meter
 
+pub fn in_meters(millimeters: Int) -> F64 { F64(millimeters) / F64(meter) }
+
 // `along` is the distance downstream from the jetty.
 pub data Position { along: Int, lane: Lane }
 

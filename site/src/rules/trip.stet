@@ -73,8 +73,7 @@ pub fn Trip.pots(self) -> Pots {
   max(0, @pots_at_jetty - @mishaps.size - (if @crest is :met(_) { 1 } else { 0 }))
 }
 
-// The seconds that have gone by in full, as a clock shows them. score.stet has the time that
-// counts.
+// This is rounded down, as a clock shows it. score.stet says how a landing's time is counted.
 pub fn Trip.seconds(self) -> Int { @ticks * tick_ms / 1000 }
 
 // This reaches 0 just as the crest comes.

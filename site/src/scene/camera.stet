@@ -1,6 +1,6 @@
 // The paddler's eye. The scene is 1600 by 1000 units, and distances here are in meters.
 import ../rules/canoe { Canoe }
-import ../rules/hazards { meter }
+import ../rules/hazards { in_meters }
 
 pub const horizon = 430.0
 
@@ -14,8 +14,6 @@ pub data Camera { along: F64 = 0.0, across: F64 = 8.0, lean: F64 = 0.0 }
 
 // A point on the water as it appears in the scene, and how many units a meter measures there.
 pub data Spot { x: F64, y: F64, scale: F64 }
-
-pub fn in_meters(millimeters: Int) -> F64 { F64(millimeters) / F64(meter) }
 
 // Frames fall between ticks, so the eye goes on ahead by the part of a tick that has passed.
 pub fn Camera.follow(edit self, canoe: Canoe, part_of_tick: F64, seconds: F64) {
@@ -43,6 +41,3 @@ pub fn ease(x: F64) -> F64 {
   part = x.clamp(0.0, 1.0)
   part * part * (3.0 - 2.0 * part)
 }
-
-// A number from 0 to 1 that looks random, but is always the same for the same `n`.
-pub fn scatter(n: Int) -> F64 { ((F64(n) * 12.9898).sin() * 43758.5453).floor_mod(1.0) }

@@ -1,6 +1,7 @@
 // Each drumbeat sends a ring through the fog. It shows where the drum is, but not what it said.
+import ../rules/hazards { in_meters }
 import ../rules/trip { Trip }
-import ./camera { horizon, in_meters }
+import ./camera { horizon }
 
 pub view Rings(trip: Trip) {
   latest = trip.gossip.in_the_air else trip.gossip.delivered.last()?.message else return

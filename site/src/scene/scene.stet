@@ -1,7 +1,8 @@
 // The view from the canoe, which fills the window behind every screen.
+import ../rules/hazards { in_meters }
 import ../rules/trip { Trip }
 import ./bow { Bow, Stroke }
-import ./camera { Camera, ease, horizon, in_meters }
+import ./camera { Camera, ease, horizon }
 import ./rings { Rings }
 import ./sea { Sea }
 import ./shore { Shore }

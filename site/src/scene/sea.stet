@@ -1,5 +1,6 @@
 // The end of the flood, where the fog has lifted and the banks fall away.
-import ./camera { horizon, scatter }
+import ../scatter { scatter }
+import ./camera { horizon }
 import ./shore { Palm }
 
 // Where each gull flies, and its size.

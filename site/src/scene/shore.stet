@@ -1,5 +1,6 @@
 // The banks, which show only where the fog thins, at the jetty and at the landing.
-import ./camera { Camera, ease, scatter }
+import ../scatter { scatter }
+import ./camera { Camera, ease }
 import ./water { Placed }
 
 const frond_angles = [-172, -146, -118, -88, -58, -30, -6, 20, 162]

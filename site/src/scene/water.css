@@ -1,4 +1,4 @@
-.crest { fill: var(--glow); opacity: .5; }
+.ripple { fill: var(--glow); opacity: .5; }
 .trough { fill: #06181d; opacity: .2; }
 .foam { fill: var(--glow); opacity: .6; }
 .sunken { opacity: .7; transform: scaleY(.4); }

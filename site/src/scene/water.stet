@@ -1,8 +1,9 @@
 // The water around the bow, and what looms out of it. Shapes are drawn in centimeters.
-import ../rules/hazards { lane_width }
+import ../rules/hazards { in_meters, lane_width }
 import ../rules/river { Current }
 import ../rules/trip { Trip }
-import ./camera { Camera, ease, in_meters, scatter }
+import ../scatter { scatter }
+import ./camera { Camera, ease }
 
 const ripple_spacing = 0.55
 const ripple_rows: List<Text> = List.filled_by(11, row => ripple_row(row))
@@ -65,7 +66,7 @@ pub view Ripples(camera: Camera) {
       opacity={ease(1.0 - (along - camera.along) / 10.0)}
     >
       <path class="trough" d={path} transform="translate(6 2.4)"/>
-      <path class="crest" d={path}/>
+      <path class="ripple" d={path}/>
     </Placed>
   }
 }

@@ -5,7 +5,7 @@ import ../rules/run { Run }
 import ../rules/trip { Trip }
 import ../voyage
 import ../wording { clock }
-import ./landing { MapAndGossip }
+import ./map_and_gossip { MapAndGossip }
 import ./unsaved { Unsaved }
 
 // A run that ended by turning back or reloading has no trip to map.

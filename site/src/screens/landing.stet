@@ -1,15 +1,11 @@
 // The end of a leg or a reach: how it went, and a map of it.
-import extra/zoomable { Zoom, Zoomable }
-import ../map/chart { Chart, map_width }
-import ../map/talk { Talk }
-import ../map/terrain { Terrain }
 import ../rules/legs { Leg }
 import ../rules/run { Run }
 import ../rules/score { leg_score }
 import ../rules/trip { Trip, pots_aboard }
 import ../voyage
 import ../wording { clock, reach_title }
-import ./gossip_list { GossipList }
+import ./map_and_gossip { MapAndGossip }
 import ./unsaved { Unsaved }
 
 table greeting(pots: Int) -> Str {
@@ -65,61 +61,4 @@ view Account(trip: Trip, place: Str, seconds: Int, heading: Str, children: view(
     </header>
     <MapAndGossip trip={trip}/>
   </article>
-}
-
-pub view MapAndGossip(trip: Trip) {
-  // News that went wrong makes the best story, so the map opens on the first of that.
-  var chosen: Int = trip.gossip.delivered.find_where(news => trip.verdict_on(news) != :good) else 0
-
-  // Choosing the same message again brings its row back, if the table has been scrolled.
-  var times_chosen = 0
-
-  fn choose(index: Int) {
-    @chosen = index
-    @times_chosen += 1
-  }
-
-  <TripMap trip={trip} chosen={@chosen} on.choose={choose(value)}/>
-  <Legend/>
-  <GossipList trip={trip} chosen={@chosen} times_chosen={@times_chosen} on.choose={choose(value)}/>
-}
-
-view TripMap(trip: Trip, chosen: Int, on.choose: Int) {
-  // The whole river is too small to read on a phone, so there it opens on just a part.
-  var zoom = Zoom.new(scale: if Window.matches_media("(max-width: 600px)") { 2.4 } else { 1.0 })
-  live chart = Chart { river_length: trip.river.length }
-
-  task keep_chosen_in_view {
-    restart on chosen
-
-    news = trip.gossip.delivered.get(chosen) else return
-    x = @chart.position(news.truth.position).x / map_width
-    margin = 0.5 / @zoom.scale
-    @zoom = Zoom.new(scale: @zoom.scale, x: x.clamp(margin, 1.0 - margin))
-  }
-
-  <div class="map">
-    <Zoomable label="Map of your trip" zoom={edit @zoom} fills={true}>
-      <svg
-        viewBox="0 0 {map_width} 388"
-        role="img"
-        aria-label="The river, with your route and the gossip"
-      >
-        <Terrain trip={trip} chart={@chart}/>
-        <Talk trip={trip} chart={@chart} chosen={chosen} on.choose={on.choose(value)}/>
-      </svg>
-    </Zoomable>
-  </div>
-}
-
-view Legend() {
-  <ul class="legend" aria-label="Key to the map">
-    <li><i class="key-route"></i>"your route"</li>
-    <li><i class="key-stretch news-good"></i>"news on its way, which arrived good"</li>
-    <li><i class="key-stretch news-stale"></i>"stale"</li>
-    <li><i class="key-stretch news-late"></i>"late"</li>
-    <li><i class="key-seen"></i>"where she saw you"</li>
-    <li><i class="key-hops"></i>"drum to drum"</li>
-    <li><i class="key-heard"></i>"where you heard it"</li>
-  </ul>
 }

@@ -1,9 +1,9 @@
 // Which sound goes with each event, and where it seems to come from.
 import ../rules/canoe { Canoe }
+import ../rules/hazards { in_meters }
 import ../rules/phrases { Beat }
 import ../rules/river { Drum }
 import ../rules/trip { Event, Trip }
-import ../scene/camera { in_meters }
 import ./synth { Sound }
 
 // `pan` goes from -1 on the left to 1 on the right, and `remoteness` from 0 for a sound in the
